@@ -1,0 +1,19 @@
+# Notes
+
+## Open questions
+SPEC.md is a short brief. These are the choices that its owner is likeliest to want changed.
+- **It gives no figures and no protocol.** The rotor's size, the tolerance, the dummies, the ramps
+  and the waiting times were all chosen here.
+- **May an urgent tube cut a run short?** No. It waits for the run to end.
+- **Is an interrupted tube spun again?** Not by the machine. The caller decides, and a new spin
+  starts from zero.
+- **Must tubes outlive a restart?** No. They are made up, so each start is an empty machine.
+
+## Rules that must always hold
+1. The rotor never turns with opposing buckets outside the weight tolerance.
+2. The lid is never open while the rotor turns.
+3. Tubes with different recipes never share a run.
+4. A tube is called spun only if it had its recipe's whole time at full speed.
+5. No tube is lost, or in two places at once.
+6. An urgent tube doesn't wait for a batch to fill, and urgent tubes can't keep a routine one
+   waiting for ever.
