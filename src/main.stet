@@ -1,0 +1,29 @@
+// centrifuge --listen HOST:PORT
+//
+// Plays a centrifuge with a loading arm. README.md lists the commands.
+import cli
+import net
+import tasks
+import server/listener
+import ./machine { Centrifuge }
+import ./talk
+
+data Options is cli.Cli {
+  listen: net.Address,  // where callers connect
+}
+
+// The exit code is 2 for a bad option, and 1 for any other failure.
+fn main() {
+  Options { listen: address } = cli.read<Options>("centrifuge")
+  with Centrifuge = machine.new() {
+    has_listened = listener.serve(
+      address.host,
+      address.port,
+      talk.options,
+      port => Console.line("listening on {address.line_with_port(port)}"),
+      connection => talk.handle_connection(edit connection),
+      talk.send_goodbye,
+    )
+    if not has_listened { tasks.quit(1) }
+  }
+}

@@ -1,0 +1,12 @@
+// Why a request was refused. The caller gets "ERR" and the case's name, and nothing has changed.
+pub type Refusal =
+  | unknown_command
+  | bad_arguments  // There are too many or too few.
+  | bad_id
+  | bad_weight
+  | bad_rpm
+  | bad_seconds
+  | bad_urgency
+  | duplicate_id  // A tube with that id is still in the machine.
+  | no_such_tube
+  | queue_full

@@ -1,0 +1,36 @@
+// Parses a line into a request. README.md lists the commands.
+import ./refusal { Refusal }
+import ./tubes { Grams, Recipe, Rpm, Seconds, Tube, TubeId, TubeWeight, Urgency }
+
+pub type Request = add(Tube) | tube(TubeId)
+
+pub fn parse(line: [u8]) -> Request {
+  text = line.utf8() else fail Refusal.unknown_command
+  match text.words().list() {
+    ["ADD", id, grams, rpm, seconds, urgency] => :add(Tube {
+      id: parse_id(id),
+      weight: parse_weight(grams) else fail Refusal.bad_weight,
+      recipe: Recipe { rpm: parse_rpm(rpm), seconds: parse_seconds(seconds) },
+      urgency: Urgency.from_name(urgency) else fail Refusal.bad_urgency,
+    })
+    ["TUBE", id] => :tube(parse_id(id))
+    [word, ..] if is_command(word) => fail Refusal.bad_arguments
+    else => fail Refusal.unknown_command
+  }
+}
+
+fn is_command(word: Str) -> Bool { word is "ADD" | "TUBE" }
+
+fn parse_id(word: Str) -> TubeId { TubeId.of(word) else fail Refusal.bad_id }
+
+fn parse_weight(word: Str) -> TubeWeight? { TubeWeight.of(try Grams.read(word)) }
+
+fn parse_rpm(word: Str) -> Rpm {
+  number = word.parse_digits(10) else fail Refusal.bad_rpm
+  Rpm.of(number) else fail Refusal.bad_rpm
+}
+
+fn parse_seconds(word: Str) -> Seconds {
+  number = word.parse_digits(10) else fail Refusal.bad_seconds
+  Seconds.of(number) else fail Refusal.bad_seconds
+}

@@ -1,0 +1,55 @@
+// Handles one connection: it reads each line, carries out the request, and sends the reply.
+import net
+import shared_state
+import server/listener
+import ./machine { Centrifuge }
+import ./refusal { Refusal }
+import ./replies
+import ./requests { Request }
+
+const max_line_size = 256
+
+// A caller may well say nothing for the length of a spin.
+pub const options: listener.Options = listener.Options {
+  idle_timeout: 3h,
+  request_read_timeout: 30s,
+  shutdown_timeout: 4s,
+}
+
+pub fn handle_connection(edit connection: listener.Connection) {
+  loop {
+    connection.mark_idle()  // A shutdown doesn't wait for a connection that is between requests.
+    line = connection.read_line(max_line_size)
+    reply = respond(requests.parse(line)) catch refusal {
+      // The caller may be speaking another protocol, so its later lines mustn't run as commands.
+      if refusal is :unknown_command { return connection.send("ERR {refusal.name}\n") }
+      "ERR {refusal.name}"
+    }
+
+    connection.send("{reply}\n")
+  }
+}
+
+fn respond(request: Request) -> Text {
+  match request {
+    :add(tube) => {
+      shared_state.change(Centrifuge, (state, _) => state.add(tube))
+      "OK"
+    }
+    :tube(id) => report_on(id)
+  }
+}
+
+fn report_on(id: Str) -> Text {
+  report = shared_state.read(Centrifuge, state => state.report(id)) else fail Refusal.no_such_tube
+  "OK {replies.describe_tube(report)}"
+}
+
+// The listener calls this whenever a connection ends, unless handle_connection returned normally.
+pub fn send_goodbye(socket: net.Conn, reason: listener.EndReason) {
+  match reason {
+    :full => _ = Net.write(socket, "ERR server_full\n")
+    :too_long => _ = Net.write(socket, "ERR line_too_long\n")
+    :draining | :idle | :stopped(_) | :closed | :aborted => {}
+  }
+}
