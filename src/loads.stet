@@ -1,0 +1,78 @@
+// What goes into the rotor for one run. Only this module can make a Load, so every one is balanced
+// and has a single recipe, however it was planned.
+import ./tubes { Grams, Recipe, Tube }
+
+pub const tolerance: Grams = 1.0
+pub const slots_per_bucket = 4
+pub const capacity = 4 * slots_per_bucket
+
+// The buckets in order around the rotor, so A is opposite C, and B is opposite D.
+pub table Bucket | label: Str {
+  a              | "A"
+  b              | "B"
+  c              | "C"
+  d              | "D"
+}
+
+pub type DummyWeight = Grams where 6.0 <= it <= 20.0
+pub data Dummy { weight: DummyWeight, bucket: Bucket }
+pub data Seat { tube: Tube, bucket: Bucket }
+
+// A proposal for a list of tubes: a bucket for each, in order, and the dummies that go with them.
+pub data Layout { buckets: List<Bucket>, dummies: List<Dummy> }
+
+pub type Load {
+  pub readonly recipe: Recipe,
+  pub readonly seats: List<Seat>,
+  pub readonly dummies: List<Dummy>,
+}
+  claim @is_safe_to_spin()
+  claim every bucket: Bucket { slots_used(@seats, @dummies, bucket) <= slots_per_bucket }
+  claim 1 <= @seats.size <= capacity
+
+// Opposing buckets differ by a gram at most, and every tube asked for the load's recipe.
+pub spec fn Load.is_safe_to_spin(self) -> Bool {
+  -10 <= @tenths_in(:a) - @tenths_in(:c) <= 10
+    and -10 <= @tenths_in(:b) - @tenths_in(:d) <= 10
+    and every seat in @seats { seat.tube.recipe == @recipe }
+}
+
+spec fn Load.tenths_in(self, bucket: Bucket) -> Int {
+  @seats.sum(seat => if seat.bucket == bucket { seat.tube.weight.units } else { 0 })
+    + @dummies.sum(dummy => if dummy.bucket == bucket { dummy.weight.units } else { 0 })
+}
+
+// Returns none unless the layout seats every tube, fits the buckets and is safe to spin.
+pub fn Load.of(batch: [Tube], layout: Layout) -> Load? {
+  claim if result is some(load) { load.tubes() == batch }
+
+  if batch.size > capacity or layout.buckets.size != batch.size { return none }
+  recipe = (try batch.first()).recipe
+  if batch.any(tube => tube.recipe != recipe) { return none }
+
+  seats = List.filled_by(batch.size, i => Seat { tube: batch[i], bucket: layout.buckets[i] })
+  dummies = layout.dummies
+  if not can_face(seats, dummies, :a, :c) or not can_face(seats, dummies, :b, :d) { return none }
+  Load { recipe, seats, dummies }
+}
+
+fn can_face(seats: [Seat], dummies: [Dummy], one: Bucket, other: Bucket) -> Bool {
+  slots_used(seats, dummies, one) <= slots_per_bucket
+    and slots_used(seats, dummies, other) <= slots_per_bucket
+    and (weigh(seats, dummies, one) - weigh(seats, dummies, other)).abs() <= tolerance
+}
+
+fn slots_used(seats: [Seat], dummies: [Dummy], bucket: Bucket) -> Int {
+  seats.count(seat => seat.bucket == bucket) + dummies.count(dummy => dummy.bucket == bucket)
+}
+
+fn weigh(seats: [Seat], dummies: [Dummy], bucket: Bucket) -> Grams {
+  Grams.units(
+    seats.sum(seat => if seat.bucket == bucket { seat.tube.weight.units } else { 0 })
+      + dummies.sum(dummy => if dummy.bucket == bucket { dummy.weight.units } else { 0 })
+  )
+}
+
+pub fn Load.weight_in(self, bucket: Bucket) -> Grams { weigh(@seats, @dummies, bucket) }
+
+pub fn Load.tubes(self) -> List<Tube> { @seats.map(seat => seat.tube) }
