@@ -1,0 +1,135 @@
+// Decides which bucket each tube goes in, and which dummies go with them. The search is exhaustive,
+// so it finds a layout whenever there is one. It only proposes: `Load.of` checks what it finds.
+import ./loads { Bucket, capacity, Dummy, DummyWeight, Layout, Load, slots_per_bucket, tolerance }
+import ./tubes { Grams, Tube, TubeWeight }
+
+// The rack has enough of each for any load. The steps are twice the tolerance, which is what lets
+// any one tube be balanced.
+const dummy_weights: List<DummyWeight> = [6.0, 8.0, 10.0, 12.0, 14.0, 16.0, 18.0, 20.0]
+
+// Loads as many tubes from the front of the line as can be balanced, with the fewest dummies.
+pub fn plan(line: [Tube]) -> Load {
+  require not line.is_empty()
+  claim result.seats.size <= line.size and result.tubes() == line[..result.seats.size]
+
+  // Sixteen tubes may balance where fifteen don't, so every count is tried.
+  for count in reverse 1..=min(line.size, capacity) {
+    batch = line[..count]
+    layout = arrange(batch.map(tube => tube.weight)) else continue
+    return Load.of(batch, layout) else panic("the planned load isn't safe")
+  }
+
+  panic("one tube can always be balanced")
+}
+
+// ## Dummies
+
+// The dummies for two opposing buckets, of which one holds the heavier tubes.
+data Counterweights { on_heavy: List<DummyWeight> = [], on_light: List<DummyWeight> = [] }
+
+fn Counterweights.size(self) -> Int { @on_heavy.size + @on_light.size }
+
+fn Counterweights.closes(self, gap: Grams) -> Bool {
+  (gap + @on_heavy.sum() - @on_light.sum()).abs() <= tolerance
+}
+
+// For each gap between two buckets, in tenths of a gram, the ways to close it, with the fewest
+// dummies first. A pair of buckets gets two dummies at most.
+const ways_by_gap: List<List<Counterweights>> = list_ways_by_gap()
+
+fn list_ways_by_gap() -> List<List<Counterweights>> {
+  var ways: List<Counterweights> = [Counterweights {}]
+  for one in dummy_weights { ways.push(Counterweights { on_light: [one] }) }
+  for one in dummy_weights {
+    for other in dummy_weights {
+      if one >= other { ways.push(Counterweights { on_light: [one, other] }) }
+      if one < other {
+        ways.push(Counterweights { on_heavy: [one], on_light: [other] })
+      }
+    }
+  }
+
+  widest = (ways.map(way => way.on_light.sum()).max() else panic("there are ways")) + tolerance
+  List.filled_by(widest.units + 1, gap => ways.filter(way => way.closes(Grams.units(gap))))
+}
+
+// ## The search
+
+// Some of a batch's tubes, with one bit for each.
+type Group = u32
+
+// How a group is shared between two opposing buckets.
+data Split { heavy: Group, light: Group, dummies: read Counterweights }
+
+fn arrange(weights: [TubeWeight]) -> Layout? {
+  require 1 <= weights.size <= capacity
+
+  totals = group_totals(weights)
+  everyone = Group(totals.size - 1)
+  var best: (Split, Split)? = none, fewest = Int.max_value()
+
+  // The two pairs of buckets are alike, so the first tube can always go in the first pair.
+  for first in 1..=everyone by 2 {
+    second = everyone ^ first
+    if max(first.count_ones(), second.count_ones()) > 2 * slots_per_bucket { continue }
+    one = best_split(totals, first) else continue
+    other = best_split(totals, second) else continue
+    dummy_count = one.dummies.size() + other.dummies.size()
+    if dummy_count < fewest {
+      best = (one, other)
+      fewest = dummy_count
+    }
+
+    if fewest == 0 { break }
+  }
+
+  (one, other) = try best
+  var layout = Layout { buckets: List.filled(weights.size, Bucket.a), dummies: [] }
+  place(edit layout, one, :a, :c)
+  place(edit layout, other, :b, :d)
+  layout
+}
+
+// The weight of every group, indexed by the group.
+fn group_totals(weights: [TubeWeight]) -> List<Grams> {
+  var totals: List<Grams> = [0.0]
+  for weight in weights { totals.append(totals.map(total => total + weight)) }
+  totals
+}
+
+// The split of a group that balances with the fewest dummies.
+fn best_split(totals: [Grams], group: Group) -> Split? {
+  var best: Split? = none, heavy = group
+  loop {
+    if balanced_split(totals, heavy, group ^ heavy) is some(split) {
+      is_beaten = best is some(other) and other.dummies.size() <= split.dummies.size()
+      if not is_beaten { best = split }
+    }
+
+    if heavy == 0 { return best }
+    heavy = (heavy - 1) & group  // The next smaller subset of the group.
+  }
+}
+
+fn balanced_split(totals: [Grams], heavy: Group, light: Group) -> Split? {
+  // A negative gap has no entry. That split is also tried the other way round.
+  ways = try ways_by_gap.get((totals[heavy] - totals[light]).units)
+  dummies = try ways.first_where(
+    way => has_room(heavy, way.on_heavy.size) and has_room(light, way.on_light.size)
+  )
+  Split { heavy, light, dummies }
+}
+
+fn has_room(group: Group, dummy_count: Size) -> Bool {
+  Int(group.count_ones()) + dummy_count <= slots_per_bucket
+}
+
+fn place(edit layout: Layout, split: Split, heavy: Bucket, light: Bucket) {
+  for i in 0..layout.buckets.size {
+    if ((split.heavy >> i) & 1) == 1 { layout.buckets[i] = heavy }
+    if ((split.light >> i) & 1) == 1 { layout.buckets[i] = light }
+  }
+
+  for weight in split.dummies.on_heavy { layout.dummies.push(Dummy { weight, bucket: heavy }) }
+  for weight in split.dummies.on_light { layout.dummies.push(Dummy { weight, bucket: light }) }
+}

@@ -1,0 +1,123 @@
+import random
+import ./samples { tubes_weighing }
+
+fn plan_for(weights: [TubeWeight]) -> Load { plan(tubes_weighing(weights)) }
+
+fn random_weights(edit rng: random.Rng, count: Size) -> List<TubeWeight> {
+  // Half are at an end of the range, since those are the hardest to balance.
+  List.filled_by(count, _ => {
+    tenths = if rng.below(2) == 0 { 50 + rng.below(201) } else { 50 + 200 * rng.below(2) }
+    TubeWeight(Grams.units(tenths))
+  })
+}
+
+test "a tube of any weight can be spun alone" {
+  for tenths in 50..=250 {
+    expect plan_for([TubeWeight(Grams.units(tenths))]).seats.size == 1
+  }
+}
+
+test "tubes that match face each other, and need no dummy" {
+  load = plan_for([9.0, 17.0, 16.2, 9.5])
+  expect load.seats.map(seat => seat.bucket) == [:c, :b, :d, :a]
+  expect load.dummies.is_empty()
+}
+
+test "an odd tube faces a dummy" {
+  expect plan_for([12.4]).dummies == [Dummy { weight: 12.0, bucket: :c }]
+}
+
+test "a full rotor takes the first sixteen" {
+  line = tubes_weighing(List.filled(20, TubeWeight(12.0)))
+  expect plan(line).tubes() == line[..16]
+}
+
+test "the last tubes give up their slots when dummies are needed" {
+  // The heavy tube's bucket is 20 g over. One dummy in place of a light tube leaves it 5 g over.
+  var weights = List.filled(16, TubeWeight(5.0))
+  weights[0] = 25.0
+  load = plan_for(weights)
+  expect load.seats.size == 14
+}
+
+test "twelve tubes always fit, whatever they weigh" {
+  var rng = random.new(1)
+  for _ in 0..200 {
+    count = 1 + rng.below(12)
+    expect plan_for(random_weights(edit rng, count)).seats.size == count
+  }
+}
+
+// ## A slow model, which tries every bucket for every tube
+
+// The fewest dummies that balance two buckets, given the tenths of a gram that each tube weighs.
+fn model_pair(left: [Int], right: [Int]) -> Int? {
+  // A positive dummy goes on the left, a negative one on the right, and 0 is no dummy.
+  choices = [0, 60, 80, 100, 120, 140, 160, 180, 200].flat_map(tenths => [tenths, -tenths])
+  var counts = List<Int>()
+  for one in choices {
+    for other in choices {
+      on_left = [one, other].count(dummy => dummy > 0)
+      on_right = [one, other].count(dummy => dummy < 0)
+      fits = left.size + on_left <= 4 and right.size + on_right <= 4
+      if fits and (left.sum() - right.sum() + one + other).abs() <= 10 {
+        counts.push(on_left + on_right)
+      }
+    }
+  }
+
+  counts.min()
+}
+
+fn model_fewest_dummies(unplaced: [TubeWeight], edit buckets: List<List<Int>>) -> Int? {
+  if unplaced.is_empty() {
+    return (try model_pair(buckets[0], buckets[2])) + (try model_pair(buckets[1], buckets[3]))
+  }
+
+  var counts = List<Int>()
+  for i in 0..4 {
+    buckets[i].push(unplaced[0].units)
+    if model_fewest_dummies(unplaced[1..], edit buckets) is some(count) { counts.push(count) }
+    _ = buckets[i].pop()
+  }
+
+  counts.min()
+}
+
+test "no layout of a small batch has fewer dummies" {
+  var rng = random.new(2)
+  for _ in 0..60 {
+    weights = random_weights(edit rng, 1 + rng.below(6))
+    var buckets = List.filled(4, List<Int>())
+    expect plan_for(weights).dummies.size == model_fewest_dummies(weights, edit buckets)
+  }
+}
+
+test "a pair of buckets is balanced whenever the model can, even when it's crowded" {
+  var rng = random.new(3)
+  for _ in 0..200 {
+    weights = random_weights(edit rng, 6 + rng.below(3))
+    var counts = List<Int>()
+    for sides in 0..1 << weights.size {
+      var left = List<Int>(), right = List<Int>()
+      for i, weight in weights {
+        if ((sides >> i) & 1) == 1 { left.push(weight.units) } else { right.push(weight.units) }
+      }
+
+      if model_pair(left, right) is some(count) { counts.push(count) }
+    }
+
+    split = best_split(group_totals(weights), Group((1 << weights.size) - 1))
+    expect split.map(found => found.dummies.size()) == counts.min()
+  }
+}
+
+test "sixteen tubes that can be balanced all go in, in whatever order they come" {
+  var rng = random.new(4)
+  for _ in 0..30 {
+    half = random_weights(edit rng, 8)
+    var weights = half + half
+    rng.shuffle(edit weights)
+    expect plan_for(weights).seats.size == 16
+  }
+}
