@@ -76,3 +76,7 @@ fn weigh(seats: [Seat], dummies: [Dummy], bucket: Bucket) -> Grams {
 pub fn Load.weight_in(self, bucket: Bucket) -> Grams { weigh(@seats, @dummies, bucket) }
 
 pub fn Load.tubes(self) -> List<Tube> { @seats.map(seat => seat.tube) }
+
+pub fn Load.seat_of(self, id: Str) -> read Seat? { @seats.first_where(seat => seat.tube.id == id) }
+
+pub fn Load.has(self, id: Str) -> Bool { @seats.any(seat => seat.tube.id == id) }

@@ -14,6 +14,10 @@ fn is_tube_id(text: Str) -> Bool {
 // The full speed, and how long a tube has to spend at it.
 pub data Recipe { rpm: Rpm, seconds: Seconds }
 
-pub type Urgency = urgent | routine
+// Patience is how many seconds a tube may be kept waiting in the hope of a fuller batch.
+pub table Urgency | patience: Int {
+  urgent          | 15
+  routine         | 300
+}
 
 pub data Tube { id: TubeId, weight: TubeWeight, recipe: Recipe, urgency: Urgency }

@@ -1,0 +1,118 @@
+// The tubes that wait for the rotor, and the choice of when to start a run and whom to put in it.
+// Each run has a lead tube, which sets its recipe and is sure of a slot.
+import ./loads { capacity, Load }
+import ./planner
+import ./refusal { Refusal }
+import ./tubes { Recipe, Tube }
+
+// Every change to the machine copies the queue, so measure before you raise this.
+const max_queued = 1_000
+
+// How many runs in a row may leave the oldest overdue routine tube behind.
+const max_passes = 2
+
+pub data Entry { tube: Tube, arrived: Size }
+
+fn Entry.is_urgent(self) -> Bool { @tube.urgency is :urgent }
+
+fn Entry.is_overdue(self, now: Size) -> Bool { now - @arrived >= @tube.urgency.patience }
+
+pub type Queue {
+  pub readonly entries: List<Entry> = [],  // Oldest first.
+  passes: Size = 0,
+}
+  claim @entries.size <= max_queued
+  claim @passes <= max_passes
+  claim every i in 0..@entries.size {
+    every j in 0..i { @entries[i].tube.id != @entries[j].tube.id }
+  }
+
+pub fn Queue.new() -> Queue { Queue {} }
+
+pub fn Queue.has(self, id: Str) -> Bool { @entries.any(entry => entry.tube.id == id) }
+
+pub fn Queue.find(self, id: Str) -> Tube? {
+  (try @entries.first_where(entry => entry.tube.id == id)).tube
+}
+
+pub fn Queue.add(edit self, tube: Tube, now: Size) {
+  proved require not @has(tube.id)
+
+  if @entries.size >= max_queued { fail Refusal.queue_full }
+  @entries.push(Entry { tube, arrived: now })
+}
+
+// Removes the next run's tubes and returns their load, unless it's better to go on waiting.
+pub fn Queue.take_load(edit self, now: Size) -> Load? {
+  // A tube is never kept past its patience for the sake of a fuller batch.
+  claim every entry in old @entries {
+    spec patience = if entry.tube.urgency is :urgent { 15 } else { 300 }
+    if now - entry.arrived >= patience { result is not none }
+  }
+
+  // The oldest urgent tube is in the run, unless that's owed to a routine tube.
+  claim if result is some(load) and old @passes < 2 and (old self).oldest_urgent() is some(entry) {
+    load.has(entry.tube.id)
+  }
+
+  // The oldest overdue routine tube is left behind by two runs at most.
+  claim if result is some(load) and (old self).oldest_overdue_routine(now) is some(entry) {
+    if load.has(entry.tube.id) { @passes == 0 } else { @passes == old @passes + 1 <= 2 }
+  }
+
+  // A tube leaves the queue exactly when it's in the load, and the load has no others.
+  claim if result is none { identical(self, old self) }
+  claim if result is some(load) {
+    every id: Text { (old self).has(id) == (@has(id) or load.has(id)) }
+  }
+
+  claim if result is some(load) {
+    every id: Text { not (@has(id) and load.has(id)) }
+  }
+
+  lead = try @choose_lead(now)
+  line = @line_behind(lead.tube)
+  load = planner.plan(line)
+  prove every i in 0..load.seats.size { load.seats[i].tube == line[i] }
+  is_passed = @oldest_overdue_routine(now) is some(entry) and not load.has(entry.tube.id)
+  @passes = if is_passed { @passes + 1 } else { 0 }
+  @entries.retain(entry => not load.has(entry.tube.id))
+  load
+}
+
+// A run is due once a tube is overdue or a recipe has enough tubes to fill the rotor. Whatever made
+// it due, an urgent tube goes first, since it would otherwise have a whole run to wait.
+fn Queue.choose_lead(self, now: Size) -> Entry? {
+  claim if result is some(lead) { @has(lead.tube.id) }
+
+  routine = @oldest_overdue_routine(now)
+  if routine is not none and @passes >= max_passes { return routine }
+
+  due = @entries.first_where(entry => entry.is_overdue(now)) else try @oldest_with_full_batch()
+  @oldest_urgent() else due
+}
+
+fn Queue.oldest_urgent(self) -> Entry? { @entries.first_where(entry => entry.is_urgent()) }
+
+fn Queue.oldest_overdue_routine(self, now: Size) -> Entry? {
+  @entries.first_where(entry => not entry.is_urgent() and entry.is_overdue(now))
+}
+
+fn Queue.oldest_with_full_batch(self) -> Entry? {
+  var counts = Map<Recipe, Int>()
+  for entry in @entries { counts.increment(entry.tube.recipe) }
+  @entries.first_where(entry => counts[entry.tube.recipe] >= capacity)
+}
+
+// The lead, and then the others with its recipe: urgent before routine, and oldest first.
+fn Queue.line_behind(self, lead: Tube) -> List<Tube> {
+  claim result.size >= 1 and result[0] == lead
+  claim every tube in result { tube.id == lead.id or @has(tube.id) }
+
+  others = @entries
+    .map(entry => entry.tube)
+    .filter(tube => tube.recipe == lead.recipe and tube.id != lead.id)
+  urgent = others.filter(tube => tube.urgency is :urgent)
+  routine = others.filter(tube => tube.urgency is :routine)
+  [lead] + urgent + routine
+}

@@ -1,0 +1,85 @@
+import ./samples { plasma, serum }
+import ./tubes { Urgency }
+
+fn Queue.present(edit self, id: Str, recipe: Recipe, urgency: Urgency, now: Size = 0) {
+  @add(Tube { id, weight: 12.0, recipe, urgency }, now)
+}
+
+// The ids in the next run, or nothing if none is due.
+fn Queue.next_ids(edit self, now: Size) -> Text {
+  load = @take_load(now) else return ""
+  load.tubes().map(tube => tube.id).join(" ")
+}
+
+test "a routine tube waits five minutes for company" {
+  var queue = Queue()
+  queue.present("a", serum, :routine, now: 10)
+  queue.present("b", serum, :routine, now: 200)
+  expect queue.next_ids(309) == ""
+  expect queue.next_ids(310) == "a b"
+  expect queue.next_ids(9_999) == ""
+}
+
+test "an urgent tube waits fifteen seconds, and takes along the tubes with its recipe" {
+  var queue = Queue()
+  queue.present("a", serum, :routine)
+  queue.present("other", plasma, :routine)
+  queue.present("first", serum, :urgent, now: 20)
+  queue.present("second", serum, :urgent, now: 30)
+  expect queue.next_ids(34) == ""
+  expect queue.next_ids(35) == "first second a"
+  expect queue.next_ids(36) == ""
+}
+
+test "a full batch starts at once, and tubes of other recipes don't make it full" {
+  var queue = Queue()
+  queue.present("other", plasma, :routine)
+  for i in 0..15 { queue.present("t{i}", serum, :routine) }
+  expect queue.next_ids(0) == ""
+  queue.present("t15", serum, :routine)
+  expect queue.take_load(0)?.seats.size == 16
+  expect queue.has("other")
+}
+
+test "an urgent tube goes ahead of a full batch of another recipe" {
+  var queue = Queue()
+  for i in 0..16 { queue.present("t{i}", serum, :routine) }
+  queue.present("rush", plasma, :urgent)
+  expect queue.next_ids(0) == "rush"
+}
+
+test "an urgent tube gets a slot ahead of older routine ones" {
+  var queue = Queue()
+  for i in 0..16 { queue.present("t{i}", serum, :routine) }
+  queue.present("rush", serum, :urgent)
+  expect queue.next_ids(0).starts_with("rush t0 t1 ")
+  expect queue.entries.map(entry => entry.tube.id) == ["t15"]
+}
+
+test "under a flood of urgent tubes, every third run goes to an overdue routine one" {
+  var queue = Queue(), runs = List<Text>()
+  for i in 0..2 {
+    queue.present("slow{i}", Recipe { rpm: 500, seconds: 1 + i }, :routine)
+  }
+
+  for i in 0..6 {
+    queue.present("rush{i}", Recipe { rpm: 900, seconds: 1 + i }, :urgent)
+  }
+
+  for _ in 0..8 { runs.push(queue.next_ids(1_000)) }
+  expect runs.join(" ") == "rush0 rush1 slow0 rush2 rush3 slow1 rush4 rush5"
+}
+
+test "a flood with its own recipe can't keep a routine tube from a slot" {
+  var queue = Queue()
+  queue.present("slow", serum, :routine)
+  for i in 0..100 { queue.present("rush{i}", serum, :urgent) }
+  for _ in 0..2 { expect not queue.next_ids(1_000).contains("slow") }
+  expect queue.next_ids(1_000).starts_with("slow rush32 ")
+}
+
+test "the queue holds a thousand tubes" {
+  var queue = Queue()
+  for i in 0..1_000 { queue.present("t{i}", serum, :routine) }
+  expect queue.present("more", serum, :urgent) fails :queue_full
+}
