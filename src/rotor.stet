@@ -49,6 +49,8 @@ pub type Rotor {
     if @load != old @load { @seconds_at_speed == 0 }
   }
 
+pub fn Rotor.new() -> Rotor { Rotor {} }
+
 pub fn Rotor.open_lid(edit self) {
   proved require @speed == 0
 

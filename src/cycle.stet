@@ -1,0 +1,91 @@
+// Takes one load at a time through a run: loading, spinning, braking and unloading.
+must only panic explicitly
+
+import ./loads { Load }
+import ./rotor { Rotor }
+
+const arm_seconds_per_item = 2
+
+// Spinning includes the ramp up to full speed.
+pub type Phase = idle | loading | spinning | braking | unloading
+
+pub type Cycle {
+  pub readonly phase: Phase = :idle,
+  pub readonly rotor: Rotor = Rotor.new(),
+  arm_seconds_left: Size = 0,
+}
+  claim (@phase is :idle) == (@rotor.load is none)
+  claim if @phase is :loading | :unloading { @rotor.lid is :open }
+  claim if @phase is :spinning | :braking { @rotor.lid is :closed }
+
+pub fn Cycle.new() -> Cycle { Cycle {} }
+
+pub fn Cycle.can_begin(self) -> Bool { @phase is :idle }
+
+pub fn Cycle.begin(edit self, load: Load) {
+  proved require @can_begin()
+
+  @rotor.open_lid()
+  @rotor.put_in(load)
+  @phase = :loading
+  @arm_seconds_left = arm_seconds(load)
+}
+
+// A load that has left the rotor.
+pub data Unloaded { load: Load, seconds_at_speed: Size }
+
+// Lets one second pass, and returns the load if that ended its run.
+pub fn Cycle.tick(edit self) -> Unloaded? {
+  // A load stays in the rotor until it's returned, with the time that the rotor counted for it.
+  claim match result {
+    some(unloaded) => unloaded.load == old @rotor.load
+      and unloaded.seconds_at_speed == old @rotor.seconds_at_speed
+      and @rotor.load is none
+    none => @rotor.load == old @rotor.load
+  }
+
+  // Time alone never ends a spin early.
+  claim if old @phase is :spinning and @phase is not :spinning { @rotor.has_completed_spin() }
+
+  if @arm_seconds_left > 0 { @arm_seconds_left -= 1 }
+  match @phase {
+    :idle => {}
+    :loading => if @arm_seconds_left == 0 {
+      @rotor.close_lid()
+      @phase = :spinning
+    }
+    :spinning => {
+      @rotor.turn(:motor)
+      if @rotor.has_completed_spin() { @phase = :braking }
+    }
+    :braking => {
+      @rotor.turn(:brake)
+      if @rotor.speed == 0 { @start_unloading() }
+    }
+    :unloading => if @arm_seconds_left == 0 { return @finish() }
+  }
+
+  none
+}
+
+fn Cycle.start_unloading(edit self) {
+  proved require @phase is not :idle and @rotor.speed == 0
+
+  @rotor.open_lid()
+  @phase = :unloading
+  @arm_seconds_left = arm_seconds(@load())
+}
+
+fn Cycle.finish(edit self) -> Unloaded {
+  proved require @phase is :unloading
+
+  unloaded = Unloaded { load: @load(), seconds_at_speed: @rotor.seconds_at_speed }
+  @rotor.take_out()
+  @rotor.close_lid()
+  @phase = :idle
+  unloaded
+}
+
+fn Cycle.load(self) -> Load { @rotor.load else panic("a run has a load") }
+
+fn arm_seconds(load: Load) -> Size { arm_seconds_per_item * (load.seats.size + load.dummies.size) }

@@ -1,0 +1,35 @@
+import ./planner
+import ./samples { tubes_weighing }
+import ./tubes { Recipe }
+
+// One tube and its dummy, which take four seconds to load, for three seconds at 400 rpm.
+fn short_run() -> Cycle {
+  var batch = tubes_weighing([12.0]), cycle = Cycle()
+  batch[0].recipe = Recipe { rpm: 400, seconds: 3 }
+  cycle.begin(planner.plan(batch))
+  cycle
+}
+
+fn Cycle.shown(self) -> Text { "{@phase.name} {@rotor.lid.name} {@rotor.speed}" }
+
+// What the machine shows after some seconds, in which the run mustn't end.
+fn Cycle.after(edit self, seconds: Size) -> Text {
+  for _ in 0..seconds { expect @tick() is none }
+  @shown()
+}
+
+test "a run loads, ramps up, holds its speed, brakes and unloads" {
+  var cycle = short_run()
+  expect cycle.after(3) == "loading open 0"
+  expect cycle.after(1) == "spinning closed 0"
+  expect cycle.after(2) == "spinning closed 400"
+  expect cycle.after(2) == "spinning closed 400"
+  expect cycle.after(1) == "braking closed 400"
+  expect cycle.after(1) == "braking closed 150"
+  expect cycle.after(1) == "unloading open 0"
+  expect cycle.after(3) == "unloading open 0"
+  expect not cycle.can_begin()
+  expect cycle.tick()?.seconds_at_speed == 3
+  expect cycle.shown() == "idle closed 0"
+  expect cycle.can_begin()
+}
