@@ -20,6 +20,8 @@ pub type Cycle {
 
 pub fn Cycle.new() -> Cycle { Cycle {} }
 
+pub fn Cycle.has(self, id: Str) -> Bool { @rotor.load is some(load) and load.has(id) }
+
 pub fn Cycle.can_begin(self) -> Bool { @phase is :idle }
 
 pub fn Cycle.begin(edit self, load: Load) {

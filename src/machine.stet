@@ -1,25 +1,106 @@
-// The whole machine, which all callers share. A change runs on a draft, so one that fails or panics
-// leaves the machine as it was.
-import shared_state { SharedState }
+// The whole machine, which all callers share. A tube moves from the queue to the rotor, and from
+// there to the output rack. A change runs on a draft, so one that fails or panics leaves the
+// machine as it was.
+import shared_state { SharedState, Table, Visitor }
 import ./batching { Queue }
+import ./cycle { Cycle, Unloaded }
+import ./loads { Bucket }
 import ./refusal { Refusal }
 import ./tubes { Tube }
 
+const max_tubes = 10_000
+
 pub shared port Centrifuge = SharedState<Machine>
+
+// A tube's part in a run.
+pub data Spin { tube: Tube, run: Size, bucket: Bucket, seconds_at_speed: Size }
 
 pub type Machine {
   pub readonly now: Size = 0,  // Seconds on the machine's own clock.
   pub readonly queue: Queue = Queue(),
+  pub readonly cycle: Cycle = Cycle(),
+  pub readonly run: Size = 0,  // The number of the latest run. The first is 1.
+  pub readonly output: Table<Text, Spin> = Table(),
+}
+  // No tube is in two places.
+  claim every id: Text {
+    Int(@queue.has(id)) + Int(@cycle.has(id)) + Int(@output.has(id)) <= 1
+  }
+
+fn Machine.visit_tables(edit self, edit visitor: Visitor) { @output.visit(edit visitor) }
+
+pub fn new() -> SharedState<Machine> { shared_state.new(Machine {}, Machine.visit_tables) }
+
+// ## Where the tubes are
+
+pub type Report = queued(Tube) | in_rotor(Spin) | finished(Spin)
+
+pub type Status = waiting | spun | interrupted
+
+pub fn Report.status(self) -> Status {
+  match self {
+    :queued(_) | :in_rotor(_) => :waiting
+    :finished(spin) => if spin.seconds_at_speed >= spin.tube.recipe.seconds {
+      :spun
+    } else {
+      :interrupted
+    }
+  }
 }
 
-pub fn new() -> SharedState<Machine> { shared_state.new(Machine {}) }
+pub fn Machine.report(self, id: Str) -> Report? {
+  claim (result is not none) == @has(id)
 
-// Where a tube is.
-pub type Report = queued(Tube)
+  if @output.get(id) is some(spin) { return :finished(spin) }
+  if @queue.find(id) is some(tube) { return :queued(tube) }
 
-pub fn Machine.report(self, id: Str) -> Report? { :queued(try @queue.find(id)) }
+  seat = try (try @cycle.rotor.load).seat_of(id)
+  seconds_at_speed = @cycle.rotor.seconds_at_speed
+  :in_rotor(Spin { tube: seat.tube, run: @run, bucket: seat.bucket, seconds_at_speed })
+}
+
+fn Machine.has(self, id: Str) -> Bool { @queue.has(id) or @cycle.has(id) or @output.has(id) }
+
+pub fn Machine.tube_count(self) -> Int {
+  @queue.entries.size + (@cycle.rotor.load?.seats.size else 0) + @output.size()
+}
+
+// ## Changes
 
 pub fn Machine.add(edit self, tube: Tube) {
-  if @report(tube.id) is not none { fail Refusal.duplicate_id }
+  claim if succeeds {
+    every id: Text { @has(id) == (id == tube.id or (old self).has(id)) }
+  }
+
+  if @has(tube.id) { fail Refusal.duplicate_id }
+  if @tube_count() >= max_tubes { fail Refusal.machine_full }
   @queue.add(tube, @now)
+}
+
+// Lets one second pass.
+pub fn Machine.tick(edit self) {
+  // No tube is lost on its way through the machine, and none appears.
+  claim every id: Text { @has(id) == (old self).has(id) }
+
+  @now += 1
+  if @cycle.tick() is some(unloaded) { shelve(edit @output, unloaded, @run) }
+  if @cycle.can_begin() and @queue.take_load(@now) is some(load) {
+    @cycle.begin(load)
+    @run += 1
+  }
+}
+
+fn shelve(edit output: Table<Text, Spin>, unloaded: Unloaded, run: Size) {
+  claim every id: Text {
+    output.has(id) == (unloaded.load.has(id) or (old output).has(id))
+  }
+
+  Unloaded { load, seconds_at_speed } = unloaded
+  for at, seat in load.seats {
+    invariant every id: Text {
+      output.has(id) == (load.seats[..at].any(done => done.tube.id == id) or (old output).has(id))
+    }
+
+    output.put(seat.tube.id, Spin { tube: seat.tube, run, bucket: seat.bucket, seconds_at_speed })
+  }
 }

@@ -1,4 +1,4 @@
-// centrifuge --listen HOST:PORT
+// centrifuge --listen HOST:PORT [--time-scale N]
 //
 // Plays a centrifuge with a loading arm. README.md lists the commands.
 import cli
@@ -6,15 +6,17 @@ import net
 import tasks
 import server/listener
 import ./machine { Centrifuge }
+import ./pace { TimeScale }
 import ./talk
 
 data Options is cli.Cli {
-  listen: net.Address,  // where callers connect
+  listen: net.Address,        // where callers connect
+  time_scale: TimeScale = 1,  // how many times faster than life the machine runs, up to 1000
 }
 
 // The exit code is 2 for a bad option, and 1 for any other failure.
 fn main() {
-  Options { listen: address } = cli.read<Options>("centrifuge")
+  Options { listen: address, time_scale } = cli.read<Options>("centrifuge")
   with Centrifuge = machine.new() {
     has_listened = listener.serve(
       address.host,
@@ -23,6 +25,7 @@ fn main() {
       port => Console.line("listening on {address.line_with_port(port)}"),
       connection => talk.handle_connection(edit connection),
       talk.send_goodbye,
+      background: () => pace.keep_time(time_scale),
     )
     if not has_listened { tasks.quit(1) }
   }

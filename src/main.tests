@@ -1,7 +1,7 @@
 // These tests run the real main on a simulated network and clock, so a wait takes no time and a
 // race can be repeated.
 import tasks
-import server/scenarios { checkpoint, send_sigterm, write_bytes }
+import server/scenarios { checkpoint, send_sigterm, wait, write_bytes }
 
 fn with_server(scenario: fn()) {
   scenarios.run(main, settings: ["--listen", "127.0.0.1:8090"], scenario)
@@ -20,6 +20,37 @@ test "every caller sees a tube that one has presented" with scenarios {
     expect ask("TUBE a") == "ERR no_such_tube"
     expect ask("ADD a 12.4 3000 600 routine") == "OK"
     expect send("other", "TUBE a\r\n") == "OK a waiting\n"
+  })
+}
+
+test "an urgent tube takes a routine one with it, and both come out spun" with scenarios {
+  with_server(() => {
+    expect ask("ADD a 12.4 3000 30 routine") == "OK"
+    expect ask("ADD b 12.9 3000 30 urgent") == "OK"
+    expect ask("ADD c 12.4 1500 30 routine") == "OK"
+    wait(14s)
+    expect ask("STATUS") == "OK idle time=14 run=0 lid=closed rpm=0 queued=3 finished=0"
+    wait(1s)
+    expect ask("STATUS") == "OK loading time=15 run=1 lid=open rpm=0 queued=1 finished=0"
+    wait(29s)
+    expect ask("STATUS") == "OK spinning time=44 run=1 lid=closed rpm=3000 queued=1 finished=0"
+    expect ask("TUBE a") == "OK a waiting run=1 bucket=C at_speed=10/30"
+    expect ask("ADD a 12.4 3000 30 routine") == "ERR duplicate_id"
+    wait(36s)
+    expect ask("STATUS") == "OK idle time=80 run=1 lid=closed rpm=0 queued=1 finished=2"
+    expect ask("TUBE a") == "OK a spun run=1 bucket=C at_speed=30/30"
+    expect ask("TUBE b") == "OK b spun run=1 bucket=A at_speed=30/30"
+    expect ask("TUBE c") == "OK c waiting"
+  })
+}
+
+test "the time scale speeds up the machine's clock" with scenarios {
+  scenarios.run(main, settings: ["--listen", "127.0.0.1:8090", "--time-scale", "70"], () => {
+    expect ask("ADD a 12.4 3000 600 routine") == "OK"
+    wait(13s)
+    expect ask("TUBE a").starts_with("OK a waiting run=1")
+    wait(1s)
+    expect ask("TUBE a") == "OK a spun run=1 bucket=A at_speed=600/600"
   })
 }
 

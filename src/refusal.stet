@@ -10,3 +10,4 @@ pub type Refusal =
   | duplicate_id  // A tube with that id is still in the machine.
   | no_such_tube
   | queue_full
+  | machine_full  // Too many finished tubes haven't been taken.

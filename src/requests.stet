@@ -2,7 +2,7 @@
 import ./refusal { Refusal }
 import ./tubes { Grams, Recipe, Rpm, Seconds, Tube, TubeId, TubeWeight, Urgency }
 
-pub type Request = add(Tube) | tube(TubeId)
+pub type Request = add(Tube) | tube(TubeId) | status
 
 pub fn parse(line: [u8]) -> Request {
   text = line.utf8() else fail Refusal.unknown_command
@@ -14,12 +14,13 @@ pub fn parse(line: [u8]) -> Request {
       urgency: Urgency.from_name(urgency) else fail Refusal.bad_urgency,
     })
     ["TUBE", id] => :tube(parse_id(id))
+    ["STATUS"] => :status
     [word, ..] if is_command(word) => fail Refusal.bad_arguments
     else => fail Refusal.unknown_command
   }
 }
 
-fn is_command(word: Str) -> Bool { word is "ADD" | "TUBE" }
+fn is_command(word: Str) -> Bool { word is "ADD" | "TUBE" | "STATUS" }
 
 fn parse_id(word: Str) -> TubeId { TubeId.of(word) else fail Refusal.bad_id }
 

@@ -37,6 +37,7 @@ fn respond(request: Request) -> Text {
       "OK"
     }
     :tube(id) => report_on(id)
+    :status => "OK {shared_state.read(Centrifuge, replies.describe_machine)}"
   }
 }
 
