@@ -42,6 +42,12 @@ pub fn Queue.add(edit self, tube: Tube, now: Size) {
   @entries.push(Entry { tube, arrived: now })
 }
 
+pub fn Queue.remove(edit self, id: Str) {
+  claim every other: Text { @has(other) == (other != id and (old self).has(other)) }
+
+  @entries.retain(entry => entry.tube.id != id)
+}
+
 // Removes the next run's tubes and returns their load, unless it's better to go on waiting.
 pub fn Queue.take_load(edit self, now: Size) -> Load? {
   // A tube is never kept past its patience for the sake of a fuller batch.

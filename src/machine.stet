@@ -4,7 +4,7 @@
 import shared_state { SharedState, Table, Visitor }
 import ./batching { Queue }
 import ./cycle { Cycle, Unloaded }
-import ./loads { Bucket }
+import ./loads { Bucket, Seat }
 import ./refusal { Refusal }
 import ./tubes { Tube }
 
@@ -37,6 +37,13 @@ pub type Report = queued(Tube) | in_rotor(Spin) | finished(Spin)
 
 pub type Status = waiting | spun | interrupted
 
+pub fn Report.id(self) -> Str {
+  match self {
+    :queued(tube) => tube.id
+    :in_rotor(spin) | :finished(spin) => spin.tube.id
+  }
+}
+
 pub fn Report.status(self) -> Status {
   match self {
     :queued(_) | :in_rotor(_) => :waiting
@@ -54,12 +61,28 @@ pub fn Machine.report(self, id: Str) -> Report? {
   if @output.get(id) is some(spin) { return :finished(spin) }
   if @queue.find(id) is some(tube) { return :queued(tube) }
 
-  seat = try (try @cycle.rotor.load).seat_of(id)
-  seconds_at_speed = @cycle.rotor.seconds_at_speed
-  :in_rotor(Spin { tube: seat.tube, run: @run, bucket: seat.bucket, seconds_at_speed })
+  load = try @cycle.rotor.load
+  :in_rotor(@spin_so_far(try load.seat_of(id)))
 }
 
 fn Machine.has(self, id: Str) -> Bool { @queue.has(id) or @cycle.has(id) or @output.has(id) }
+
+// Every tube in the machine, in order of id.
+pub fn Machine.reports(self) -> List<Report> {
+  var reports: List<Report> = @queue.entries.map(entry => :queued(entry.tube))
+  if @cycle.rotor.load is some(load) {
+    for seat in load.seats { reports.push(:in_rotor(@spin_so_far(seat))) }
+  }
+
+  @output.each((_, spin) => reports.push(:finished(spin)))
+  reports.sort_by(report => report.id())
+  reports
+}
+
+fn Machine.spin_so_far(self, seat: Seat) -> Spin {
+  seconds_at_speed = @cycle.rotor.seconds_at_speed
+  Spin { tube: seat.tube, run: @run, bucket: seat.bucket, seconds_at_speed }
+}
 
 pub fn Machine.tube_count(self) -> Int {
   @queue.entries.size + (@cycle.rotor.load?.seats.size else 0) + @output.size()
@@ -75,6 +98,23 @@ pub fn Machine.add(edit self, tube: Tube) {
   if @has(tube.id) { fail Refusal.duplicate_id }
   if @tube_count() >= max_tubes { fail Refusal.machine_full }
   @queue.add(tube, @now)
+}
+
+// Hands a tube back, from the queue or the output rack, and returns its last report.
+pub fn Machine.hand_back(edit self, id: Str) -> Report {
+  claim succeeds == ((old self).has(id) and not old @cycle.has(id))
+  claim if succeeds {
+    every other: Text { @has(other) == (other != id and (old self).has(other)) }
+  }
+
+  report = @report(id) else fail Refusal.no_such_tube
+  match report {
+    :queued(_) => @queue.remove(id)
+    :in_rotor(_) => fail Refusal.in_rotor
+    :finished(_) => @output.remove(id)
+  }
+
+  report
 }
 
 // Lets one second pass.

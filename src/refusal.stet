@@ -11,3 +11,4 @@ pub type Refusal =
   | no_such_tube
   | queue_full
   | machine_full  // Too many finished tubes haven't been taken.
+  | in_rotor      // The tube can't be taken until its run is over.

@@ -1,4 +1,5 @@
 // Words what callers are told. README.md describes each form.
+import ./loads { Bucket, Load }
 import ./machine { Machine, Report }
 
 pub fn describe_tube(report: Report) -> Text {
@@ -14,4 +15,32 @@ pub fn describe_machine(state: Machine) -> Text {
   rotor = state.cycle.rotor
   "{state.cycle.phase.name} time={state.now} run={state.run} lid={rotor.lid.name} rpm={rotor.speed}"
     + " queued={state.queue.entries.size} finished={state.output.size()}"
+}
+
+pub fn list_tubes(state: Machine) -> Text { listing(state.reports().map(describe_tube)) }
+
+pub fn list_buckets(state: Machine) -> Text {
+  load = state.cycle.rotor.load else return listing([])
+  listing(Bucket.all.map(bucket => describe_bucket(load, bucket)))
+}
+
+fn describe_bucket(load: Load, bucket: Bucket) -> Text {
+  var text = "{bucket.label} {load.weight_in(bucket)}"
+  for seat in load.seats {
+    if seat.bucket == bucket { text.add(" {seat.tube.id}={seat.tube.weight}") }
+  }
+
+  // No tube's id can have parentheses.
+  for dummy in load.dummies {
+    if dummy.bucket == bucket { text.add(" (dummy)={dummy.weight}") }
+  }
+
+  text
+}
+
+// The number of lines, and then the lines.
+fn listing(lines: [Text]) -> Text {
+  var text = "{lines.size}"
+  for line in lines { text.add("\n{line}") }
+  text
 }

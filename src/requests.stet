@@ -2,7 +2,7 @@
 import ./refusal { Refusal }
 import ./tubes { Grams, Recipe, Rpm, Seconds, Tube, TubeId, TubeWeight, Urgency }
 
-pub type Request = add(Tube) | tube(TubeId) | status
+pub type Request = add(Tube) | tube(TubeId) | hand_back(TubeId) | list | status | buckets
 
 pub fn parse(line: [u8]) -> Request {
   text = line.utf8() else fail Refusal.unknown_command
@@ -14,13 +14,18 @@ pub fn parse(line: [u8]) -> Request {
       urgency: Urgency.from_name(urgency) else fail Refusal.bad_urgency,
     })
     ["TUBE", id] => :tube(parse_id(id))
+    ["TAKE", id] => :hand_back(parse_id(id))
+    ["LIST"] => :list
     ["STATUS"] => :status
+    ["BUCKETS"] => :buckets
     [word, ..] if is_command(word) => fail Refusal.bad_arguments
     else => fail Refusal.unknown_command
   }
 }
 
-fn is_command(word: Str) -> Bool { word is "ADD" | "TUBE" | "STATUS" }
+fn is_command(word: Str) -> Bool {
+  word is "ADD" | "TUBE" | "TAKE" | "LIST" | "STATUS" | "BUCKETS"
+}
 
 fn parse_id(word: Str) -> TubeId { TubeId.of(word) else fail Refusal.bad_id }
 

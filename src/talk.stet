@@ -8,6 +8,7 @@ import ./replies
 import ./requests { Request }
 
 const max_line_size = 256
+const memory_per_listed_tube = 512
 
 // A caller may well say nothing for the length of a spin.
 pub const options: listener.Options = listener.Options {
@@ -20,7 +21,7 @@ pub fn handle_connection(edit connection: listener.Connection) {
   loop {
     connection.mark_idle()  // A shutdown doesn't wait for a connection that is between requests.
     line = connection.read_line(max_line_size)
-    reply = respond(requests.parse(line)) catch refusal {
+    reply = respond(edit connection, requests.parse(line)) catch Refusal(refusal) {
       // The caller may be speaking another protocol, so its later lines mustn't run as commands.
       if refusal is :unknown_command { return connection.send("ERR {refusal.name}\n") }
       "ERR {refusal.name}"
@@ -30,14 +31,24 @@ pub fn handle_connection(edit connection: listener.Connection) {
   }
 }
 
-fn respond(request: Request) -> Text {
+fn respond(edit connection: listener.Connection, request: Request) -> Text {
   match request {
     :add(tube) => {
       shared_state.change(Centrifuge, (state, _) => state.add(tube))
       "OK"
     }
     :tube(id) => report_on(id)
+    :hand_back(id) => {
+      report = shared_state.change(Centrifuge, (state, _) => state.hand_back(id))
+      "OK {replies.describe_tube(report)}"
+    }
+    :list => {
+      tube_count = shared_state.read(Centrifuge, state => state.tube_count())
+      connection.reserve_memory(tube_count * memory_per_listed_tube)
+      "OK {shared_state.read(Centrifuge, replies.list_tubes)}"
+    }
     :status => "OK {shared_state.read(Centrifuge, replies.describe_machine)}"
+    :buckets => "OK {shared_state.read(Centrifuge, replies.list_buckets)}"
   }
 }
 
