@@ -2,7 +2,9 @@
 must only panic explicitly
 
 import ./loads { Load }
+import ./refusal { Refusal }
 import ./rotor { Rotor }
+import ./tubes { Seconds }
 
 const arm_seconds_per_item = 2
 
@@ -13,6 +15,7 @@ pub type Cycle {
   pub readonly phase: Phase = :idle,
   pub readonly rotor: Rotor = Rotor.new(),
   arm_seconds_left: Size = 0,
+  sag_seconds_left: Size = 0,  // How much longer the motor is without power.
 }
   claim (@phase is :idle) == (@rotor.load is none)
   claim if @phase is :loading | :unloading { @rotor.lid is :open }
@@ -31,6 +34,24 @@ pub fn Cycle.begin(edit self, load: Load) {
   @rotor.put_in(load)
   @phase = :loading
   @arm_seconds_left = arm_seconds(load)
+  @sag_seconds_left = 0
+}
+
+// Ends the run early. Its tubes still have to be braked and unloaded.
+pub fn Cycle.abort(edit self) {
+  claim @rotor.load == old @rotor.load
+
+  match @phase {
+    :loading => @start_unloading()
+    :spinning => @phase = :braking
+    :idle | :braking | :unloading => fail Refusal.not_running
+  }
+}
+
+// Cuts the motor's power for a while. The rotor coasts, and then makes up the time that it lost.
+pub fn Cycle.sag(edit self, seconds: Seconds) {
+  if @phase is not :spinning { fail Refusal.not_running }
+  @sag_seconds_left = max(@sag_seconds_left, seconds)
 }
 
 // A load that has left the rotor.
@@ -57,7 +78,8 @@ pub fn Cycle.tick(edit self) -> Unloaded? {
       @phase = :spinning
     }
     :spinning => {
-      @rotor.turn(:motor)
+      @rotor.turn(if @sag_seconds_left > 0 { :coast } else { :motor })
+      if @sag_seconds_left > 0 { @sag_seconds_left -= 1 }
       if @rotor.has_completed_spin() { @phase = :braking }
     }
     :braking => {

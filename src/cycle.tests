@@ -33,3 +33,43 @@ test "a run loads, ramps up, holds its speed, brakes and unloads" {
   expect cycle.shown() == "idle closed 0"
   expect cycle.can_begin()
 }
+
+test "an abort brakes the rotor before the lid opens" {
+  var cycle = short_run()
+  expect cycle.after(7) == "spinning closed 400"
+  cycle.abort()
+  expect cycle.abort() fails :not_running
+  expect cycle.after(1) == "braking closed 150"
+  expect cycle.after(4) == "unloading open 0"
+  expect cycle.tick()?.seconds_at_speed == 1
+}
+
+test "an abort during loading never starts the rotor" {
+  var cycle = short_run()
+  cycle.abort()
+  expect cycle.after(3) == "unloading open 0"
+  expect cycle.tick()?.seconds_at_speed == 0
+}
+
+test "a sag makes the run longer, even if the rotor stops" {
+  var cycle = short_run()
+  expect cycle.sag(10) fails :not_running
+  expect cycle.after(7) == "spinning closed 400"
+  cycle.sag(10)
+  cycle.sag(1)  // A shorter sag doesn't bring the power back sooner.
+  expect cycle.after(10) == "spinning closed 0"
+  expect cycle.after(3) == "spinning closed 400"
+  expect cycle.after(1) == "braking closed 400"
+  expect cycle.rotor.seconds_at_speed == 3
+}
+
+test "a sag ends with its run" {
+  var cycle = short_run()
+  load = cycle.load()
+  expect cycle.after(5) == "spinning closed 200"
+  cycle.sag(1_000)
+  cycle.abort()
+  while cycle.tick() is none {}
+  cycle.begin(load)
+  expect cycle.after(5) == "spinning closed 200"
+}

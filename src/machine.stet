@@ -6,7 +6,7 @@ import ./batching { Queue }
 import ./cycle { Cycle, Unloaded }
 import ./loads { Bucket, Seat }
 import ./refusal { Refusal }
-import ./tubes { Tube }
+import ./tubes { Seconds, Tube }
 
 const max_tubes = 10_000
 
@@ -45,6 +45,9 @@ pub fn Report.id(self) -> Str {
 }
 
 pub fn Report.status(self) -> Status {
+  claim (result is :spun)
+    == (self is :finished(spin) and spin.seconds_at_speed >= spin.tube.recipe.seconds)
+
   match self {
     :queued(_) | :in_rotor(_) => :waiting
     :finished(spin) => if spin.seconds_at_speed >= spin.tube.recipe.seconds {
@@ -117,10 +120,28 @@ pub fn Machine.hand_back(edit self, id: Str) -> Report {
   report
 }
 
+pub fn Machine.abort(edit self) { @cycle.abort() }
+
+pub fn Machine.sag(edit self, seconds: Seconds) { @cycle.sag(seconds) }
+
 // Lets one second pass.
 pub fn Machine.tick(edit self) {
   // No tube is lost on its way through the machine, and none appears.
   claim every id: Text { @has(id) == (old self).has(id) }
+
+  // A tube comes out with the time that the rotor counted, at that tube's own speed.
+  claim every id: Text {
+    if not old @output.has(id) and @output.get(id) is some(spin) {
+      old @cycle.rotor.load is some(load)
+        and spin.tube.recipe == load.recipe
+        and spin.seconds_at_speed == old @cycle.rotor.seconds_at_speed
+    }
+  }
+
+  // What's been reported of a finished tube doesn't change.
+  claim every id: Text {
+    if old @output.has(id) { @output.get(id) == old @output.get(id) }
+  }
 
   @now += 1
   if @cycle.tick() is some(unloaded) { shelve(edit @output, unloaded, @run) }
@@ -131,16 +152,30 @@ pub fn Machine.tick(edit self) {
 }
 
 fn shelve(edit output: Table<Text, Spin>, unloaded: Unloaded, run: Size) {
-  claim every id: Text {
-    output.has(id) == (unloaded.load.has(id) or (old output).has(id))
-  }
+  claim is_shelved(old output, output, unloaded, unloaded.load.seats)
 
   Unloaded { load, seconds_at_speed } = unloaded
   for at, seat in load.seats {
-    invariant every id: Text {
-      output.has(id) == (load.seats[..at].any(done => done.tube.id == id) or (old output).has(id))
-    }
+    invariant is_shelved(old output, output, unloaded, load.seats[..at])
 
     output.put(seat.tube.id, Spin { tube: seat.tube, run, bucket: seat.bucket, seconds_at_speed })
+  }
+}
+
+// The rack has gained the tubes in these seats, and is otherwise the same.
+spec fn is_shelved(
+  before: Table<Text, Spin>,
+  after: Table<Text, Spin>,
+  unloaded: Unloaded,
+  seats: [Seat],
+) -> Bool {
+  every id: Text {
+    if seats.any(seat => seat.tube.id == id) {
+      after.get(id) is some(spin)
+        and spin.tube.recipe == unloaded.load.recipe
+        and spin.seconds_at_speed == unloaded.seconds_at_speed
+    } else {
+      after.get(id) == before.get(id)
+    }
   }
 }

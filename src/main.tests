@@ -93,6 +93,32 @@ test "of callers that take the same tube at once, just one gets it" with scenari
   })
 }
 
+test "a spin that's aborted one second short is interrupted, and stays so" with scenarios {
+  with_server(() => {
+    expect ask("ABORT") == "ERR not_running"
+    expect ask("ADD a 12 3000 30 urgent") == "OK"
+    wait(63s)
+    expect ask("ABORT") == "OK"
+    expect ask("TUBE a") == "OK a waiting run=1 bucket=A at_speed=29/30"
+    wait(400s)
+    expect ask("TUBE a") == "OK a interrupted run=1 bucket=A at_speed=29/30"
+  })
+}
+
+test "time below full speed doesn't count toward a spin" with scenarios {
+  with_server(() => {
+    expect ask("ADD a 12 3000 30 urgent") == "OK"
+    wait(44s)
+    expect ask("SAG 20") == "OK"
+    wait(20s)
+    expect ask("STATUS").contains(" rpm=2000 ")
+    wait(5s)
+    expect ask("TUBE a") == "OK a waiting run=1 bucket=A at_speed=10/30"
+    wait(36s)
+    expect ask("TUBE a") == "OK a spun run=1 bucket=A at_speed=30/30"
+  })
+}
+
 test "the time scale speeds up the machine's clock" with scenarios {
   scenarios.run(main, settings: ["--listen", "127.0.0.1:8090", "--time-scale", "70"], () => {
     expect ask("ADD a 12.4 3000 600 routine") == "OK"

@@ -2,7 +2,15 @@
 import ./refusal { Refusal }
 import ./tubes { Grams, Recipe, Rpm, Seconds, Tube, TubeId, TubeWeight, Urgency }
 
-pub type Request = add(Tube) | tube(TubeId) | hand_back(TubeId) | list | status | buckets
+pub type Request =
+  | add(Tube)
+  | tube(TubeId)
+  | hand_back(TubeId)
+  | list
+  | status
+  | buckets
+  | abort
+  | sag(Seconds)
 
 pub fn parse(line: [u8]) -> Request {
   text = line.utf8() else fail Refusal.unknown_command
@@ -18,13 +26,15 @@ pub fn parse(line: [u8]) -> Request {
     ["LIST"] => :list
     ["STATUS"] => :status
     ["BUCKETS"] => :buckets
+    ["ABORT"] => :abort
+    ["SAG", seconds] => :sag(parse_seconds(seconds))
     [word, ..] if is_command(word) => fail Refusal.bad_arguments
     else => fail Refusal.unknown_command
   }
 }
 
 fn is_command(word: Str) -> Bool {
-  word is "ADD" | "TUBE" | "TAKE" | "LIST" | "STATUS" | "BUCKETS"
+  word is "ADD" | "TUBE" | "TAKE" | "LIST" | "STATUS" | "BUCKETS" | "ABORT" | "SAG"
 }
 
 fn parse_id(word: Str) -> TubeId { TubeId.of(word) else fail Refusal.bad_id }

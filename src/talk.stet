@@ -2,7 +2,7 @@
 import net
 import shared_state
 import server/listener
-import ./machine { Centrifuge }
+import ./machine { Centrifuge, Machine }
 import ./refusal { Refusal }
 import ./replies
 import ./requests { Request }
@@ -33,10 +33,7 @@ pub fn handle_connection(edit connection: listener.Connection) {
 
 fn respond(edit connection: listener.Connection, request: Request) -> Text {
   match request {
-    :add(tube) => {
-      shared_state.change(Centrifuge, (state, _) => state.add(tube))
-      "OK"
-    }
+    :add(tube) => change(state => state.add(tube))
     :tube(id) => report_on(id)
     :hand_back(id) => {
       report = shared_state.change(Centrifuge, (state, _) => state.hand_back(id))
@@ -49,7 +46,14 @@ fn respond(edit connection: listener.Connection, request: Request) -> Text {
     }
     :status => "OK {shared_state.read(Centrifuge, replies.describe_machine)}"
     :buckets => "OK {shared_state.read(Centrifuge, replies.list_buckets)}"
+    :abort => change(state => state.abort())
+    :sag(seconds) => change(state => state.sag(seconds))
   }
+}
+
+fn change(make_edit: pure fn(edit Machine) fails Refusal) -> Text {
+  shared_state.change(Centrifuge, (state, _) => make_edit(edit state))
+  "OK"
 }
 
 fn report_on(id: Str) -> Text {
