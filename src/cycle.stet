@@ -14,18 +14,20 @@ pub type Phase = idle | loading | spinning | braking | unloading
 pub type Cycle {
   pub readonly phase: Phase = :idle,
   pub readonly rotor: Rotor = Rotor.new(),
+  pub readonly is_lid_held: Bool = false,  // A caller has opened the lid, and not yet closed it.
   arm_seconds_left: Size = 0,
   sag_seconds_left: Size = 0,  // How much longer the motor is without power.
 }
   claim (@phase is :idle) == (@rotor.load is none)
   claim if @phase is :loading | :unloading { @rotor.lid is :open }
   claim if @phase is :spinning | :braking { @rotor.lid is :closed }
+  claim if @is_lid_held { @rotor.lid is :open }
 
 pub fn Cycle.new() -> Cycle { Cycle {} }
 
 pub fn Cycle.has(self, id: Str) -> Bool { @rotor.load is some(load) and load.has(id) }
 
-pub fn Cycle.can_begin(self) -> Bool { @phase is :idle }
+pub fn Cycle.can_begin(self) -> Bool { @phase is :idle and not @is_lid_held }
 
 pub fn Cycle.begin(edit self, load: Load) {
   proved require @can_begin()
@@ -54,6 +56,22 @@ pub fn Cycle.sag(edit self, seconds: Seconds) {
   @sag_seconds_left = max(@sag_seconds_left, seconds)
 }
 
+// Opens the lid and keeps it open. The arm finishes what it's doing, but no spin starts.
+pub fn Cycle.hold_lid(edit self) {
+  claim @rotor.load == old @rotor.load
+
+  // It stays locked if a sag has stopped the rotor, since the power may come back at any moment.
+  if @phase is :spinning | :braking { fail Refusal.lid_locked }
+  @rotor.open_lid()
+  @is_lid_held = true
+}
+
+// If the arm is at work, the lid closes when it's done.
+pub fn Cycle.release_lid(edit self) {
+  @is_lid_held = false
+  if @phase is :idle { @rotor.close_lid() }
+}
+
 // A load that has left the rotor.
 pub data Unloaded { load: Load, seconds_at_speed: Size }
 
@@ -73,7 +91,7 @@ pub fn Cycle.tick(edit self) -> Unloaded? {
   if @arm_seconds_left > 0 { @arm_seconds_left -= 1 }
   match @phase {
     :idle => {}
-    :loading => if @arm_seconds_left == 0 {
+    :loading => if @arm_seconds_left == 0 and not @is_lid_held {
       @rotor.close_lid()
       @phase = :spinning
     }
@@ -105,7 +123,7 @@ fn Cycle.finish(edit self) -> Unloaded {
 
   unloaded = Unloaded { load: @load(), seconds_at_speed: @rotor.seconds_at_speed }
   @rotor.take_out()
-  @rotor.close_lid()
+  if not @is_lid_held { @rotor.close_lid() }
   @phase = :idle
   unloaded
 }

@@ -73,3 +73,26 @@ test "a sag ends with its run" {
   cycle.begin(load)
   expect cycle.after(5) == "spinning closed 200"
 }
+
+test "the lid is locked from the start of the spin until the rotor has been braked" {
+  var cycle = short_run()
+  expect cycle.after(4) == "spinning closed 0"
+  while cycle.phase is not :unloading {
+    expect cycle.hold_lid() fails :lid_locked
+    _ = cycle.after(1)
+  }
+
+  cycle.hold_lid()
+  while cycle.tick() is none {}
+  expect cycle.shown() == "idle open 0" and not cycle.can_begin()
+  cycle.release_lid()
+  expect cycle.shown() == "idle closed 0" and cycle.can_begin()
+}
+
+test "a loaded rotor waits for a held lid" {
+  var cycle = short_run()
+  cycle.hold_lid()
+  expect cycle.after(100) == "loading open 0"
+  cycle.release_lid()
+  expect cycle.after(2) == "spinning closed 200"
+}

@@ -124,6 +124,10 @@ pub fn Machine.abort(edit self) { @cycle.abort() }
 
 pub fn Machine.sag(edit self, seconds: Seconds) { @cycle.sag(seconds) }
 
+pub fn Machine.hold_lid(edit self) { @cycle.hold_lid() }
+
+pub fn Machine.release_lid(edit self) { @cycle.release_lid() }
+
 // Lets one second pass.
 pub fn Machine.tick(edit self) {
   // No tube is lost on its way through the machine, and none appears.

@@ -119,6 +119,30 @@ test "time below full speed doesn't count toward a spin" with scenarios {
   })
 }
 
+test "no run begins while a caller holds the lid open" with scenarios {
+  with_server(() => {
+    expect ask("OPEN") == "OK"
+    expect ask("ADD a 12 3000 30 urgent") == "OK"
+    wait(60s)
+    expect ask("STATUS") == "OK idle time=60 run=0 lid=held rpm=0 queued=1 finished=0"
+    expect ask("CLOSE") == "OK"
+    wait(6s)
+    expect ask("OPEN") == "ERR lid_locked"
+    expect ask("STATUS") == "OK spinning time=66 run=1 lid=closed rpm=200 queued=0 finished=0"
+  })
+}
+
+test "callers that abort and open at once can't get at a turning rotor" with scenarios {
+  with_server(() => {
+    expect ask("ADD a 12 3000 30 urgent") == "OK"
+    wait(40s)
+    requests = ["ABORT\nOPEN\n", "OPEN\nABORT\n"]
+    replies = simulate(only: [], () => tasks.map_index(2, i => send("caller-{i}", requests[i])))
+    expect replies.join("").lines().sorted()
+      == ["ERR lid_locked", "ERR lid_locked", "ERR not_running", "OK"]
+  })
+}
+
 test "the time scale speeds up the machine's clock" with scenarios {
   scenarios.run(main, settings: ["--listen", "127.0.0.1:8090", "--time-scale", "70"], () => {
     expect ask("ADD a 12.4 3000 600 routine") == "OK"

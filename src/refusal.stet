@@ -13,3 +13,4 @@ pub type Refusal =
   | machine_full  // Too many finished tubes haven't been taken.
   | in_rotor      // The tube can't be taken until its run is over.
   | not_running   // There's no spin to abort or to slow.
+  | lid_locked    // The rotor is spinning or braking.

@@ -13,7 +13,8 @@ pub fn describe_tube(report: Report) -> Text {
 
 pub fn describe_machine(state: Machine) -> Text {
   rotor = state.cycle.rotor
-  "{state.cycle.phase.name} time={state.now} run={state.run} lid={rotor.lid.name} rpm={rotor.speed}"
+  lid = if state.cycle.is_lid_held { "held" } else { rotor.lid.name }
+  "{state.cycle.phase.name} time={state.now} run={state.run} lid={lid} rpm={rotor.speed}"
     + " queued={state.queue.entries.size} finished={state.output.size()}"
 }
 

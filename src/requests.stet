@@ -11,6 +11,8 @@ pub type Request =
   | buckets
   | abort
   | sag(Seconds)
+  | open
+  | close
 
 pub fn parse(line: [u8]) -> Request {
   text = line.utf8() else fail Refusal.unknown_command
@@ -28,13 +30,16 @@ pub fn parse(line: [u8]) -> Request {
     ["BUCKETS"] => :buckets
     ["ABORT"] => :abort
     ["SAG", seconds] => :sag(parse_seconds(seconds))
+    ["OPEN"] => :open
+    ["CLOSE"] => :close
     [word, ..] if is_command(word) => fail Refusal.bad_arguments
     else => fail Refusal.unknown_command
   }
 }
 
 fn is_command(word: Str) -> Bool {
-  word is "ADD" | "TUBE" | "TAKE" | "LIST" | "STATUS" | "BUCKETS" | "ABORT" | "SAG"
+  word is "ADD" | "TUBE" | "TAKE" | "LIST" | "STATUS" | "BUCKETS" | "ABORT" | "SAG" | "OPEN"
+    | "CLOSE"
 }
 
 fn parse_id(word: Str) -> TubeId { TubeId.of(word) else fail Refusal.bad_id }

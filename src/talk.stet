@@ -48,6 +48,8 @@ fn respond(edit connection: listener.Connection, request: Request) -> Text {
     :buckets => "OK {shared_state.read(Centrifuge, replies.list_buckets)}"
     :abort => change(state => state.abort())
     :sag(seconds) => change(state => state.sag(seconds))
+    :open => change(state => state.hold_lid())
+    :close => change(state => state.release_lid())
   }
 }
 
