@@ -2,6 +2,7 @@
 // there to the output rack. A change runs on a draft, so one that fails or panics leaves the
 // machine as it was.
 import shared_state { SharedState, Table, Visitor }
+import tasks
 import ./batching { Queue }
 import ./cycle { Cycle, Unloaded }
 import ./loads { Bucket, Seat }
@@ -11,6 +12,9 @@ import ./tubes { Seconds, Tube }
 const max_tubes = 10_000
 
 pub shared port Centrifuge = SharedState<Machine>
+
+// Woken when a tube may have stopped waiting, because it was unloaded or taken back.
+pub const tubes_left = tasks.Notify.new()
 
 // A tube's part in a run.
 pub data Spin { tube: Tube, run: Size, bucket: Bucket, seconds_at_speed: Size }

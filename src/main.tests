@@ -143,6 +143,42 @@ test "callers that abort and open at once can't get at a turning rotor" with sce
   })
 }
 
+test "everyone who waits for a tube hears as soon as it's unloaded" with scenarios {
+  with_server(() => {
+    expect send("a", "ADD a 12 200 5 urgent\nWAIT a 60\n") == "OK\n"
+    expect send("b", "WAIT a 60\n") == ""
+    wait(28s)
+    expect ask("STATUS").starts_with("OK unloading time=29 ")
+    expect send("a", "") == "OK a spun run=1 bucket=A at_speed=5/5\n"
+    expect send("b", "") == "OK a spun run=1 bucket=A at_speed=5/5\n"
+    expect ask("WAIT a 60") == "OK a spun run=1 bucket=A at_speed=5/5"
+  })
+}
+
+test "a wait also ends when its time is up, or the tube is gone" with scenarios {
+  with_server(() => {
+    expect ask("WAIT a 60") == "ERR no_such_tube"
+    expect ask("ADD a 12 200 5 routine") == "OK"
+    expect ask("WAIT a 5") == ""
+    wait(4s)
+    expect send("lab", "") == "OK a waiting\n"
+
+    expect send("other", "WAIT a 60\n") == ""
+    expect ask("TAKE a") == "OK a waiting"
+    expect send("other", "") == "ERR no_such_tube\n"
+  })
+}
+
+test "a shutdown answers a caller that's waiting" with scenarios {
+  with_server(() => {
+    expect send("a", "ADD a 12 200 5 routine\nWAIT a 600\n") == "OK\n"
+    since = checkpoint()
+    send_sigterm()
+    expect since.exit_codes() == [0]
+    expect send("a", "") == "OK a waiting\n"
+  })
+}
+
 test "the time scale speeds up the machine's clock" with scenarios {
   scenarios.run(main, settings: ["--listen", "127.0.0.1:8090", "--time-scale", "70"], () => {
     expect ask("ADD a 12.4 3000 600 routine") == "OK"

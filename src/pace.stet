@@ -11,8 +11,10 @@ pub fn keep_time(scale: TimeScale) {
   started = Clock.monotonic()
   loop {
     due = ((Clock.monotonic() - started) * scale).seconds()
-    shared_state.change(Centrifuge, (state, _) => {
+    shared_state.change(Centrifuge, (state, tx) => {
+      finished = state.output.size()
       while state.now < due { state.tick() }
+      if state.output.size() > finished { tx.wake_all(machine.tubes_left) }
     })
 
     // The division rounds down, and the extra microsecond keeps the wake from being early.

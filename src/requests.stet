@@ -5,6 +5,7 @@ import ./tubes { Grams, Recipe, Rpm, Seconds, Tube, TubeId, TubeWeight, Urgency 
 pub type Request =
   | add(Tube)
   | tube(TubeId)
+  | wait(id: TubeId, seconds: Seconds)
   | hand_back(TubeId)
   | list
   | status
@@ -24,6 +25,7 @@ pub fn parse(line: [u8]) -> Request {
       urgency: Urgency.from_name(urgency) else fail Refusal.bad_urgency,
     })
     ["TUBE", id] => :tube(parse_id(id))
+    ["WAIT", id, seconds] => :wait(parse_id(id), parse_seconds(seconds))
     ["TAKE", id] => :hand_back(parse_id(id))
     ["LIST"] => :list
     ["STATUS"] => :status
@@ -38,8 +40,8 @@ pub fn parse(line: [u8]) -> Request {
 }
 
 fn is_command(word: Str) -> Bool {
-  word is "ADD" | "TUBE" | "TAKE" | "LIST" | "STATUS" | "BUCKETS" | "ABORT" | "SAG" | "OPEN"
-    | "CLOSE"
+  word is "ADD" | "TUBE" | "WAIT" | "TAKE" | "LIST" | "STATUS" | "BUCKETS" | "ABORT" | "SAG"
+    | "OPEN" | "CLOSE"
 }
 
 fn parse_id(word: Str) -> TubeId { TubeId.of(word) else fail Refusal.bad_id }

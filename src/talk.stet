@@ -35,8 +35,16 @@ fn respond(edit connection: listener.Connection, request: Request) -> Text {
   match request {
     :add(tube) => change(state => state.add(tube))
     :tube(id) => report_on(id)
+    :wait(id, seconds) => {
+      wait_for_tube(edit connection, id, Duration.from_seconds(seconds))
+      report_on(id)
+    }
     :hand_back(id) => {
-      report = shared_state.change(Centrifuge, (state, _) => state.hand_back(id))
+      report = shared_state.change(Centrifuge, (state, tx) => {
+        tx.wake_all(machine.tubes_left)
+        state.hand_back(id)
+      })
+
       "OK {replies.describe_tube(report)}"
     }
     :list => {
@@ -61,6 +69,22 @@ fn change(make_edit: pure fn(edit Machine) fails Refusal) -> Text {
 fn report_on(id: Str) -> Text {
   report = shared_state.read(Centrifuge, state => state.report(id)) else fail Refusal.no_such_tube
   "OK {replies.describe_tube(report)}"
+}
+
+// Returns once the tube isn't waiting, the time is up or the server is shutting down. A caller that
+// has closed its sending side may still be reading, so that doesn't end the wait.
+fn wait_for_tube(edit connection: listener.Connection, id: Str, limit: Duration) {
+  deadline = Clock.monotonic() + limit
+  connection.flush()
+  while Clock.monotonic() < deadline and not listener.is_draining() {
+    // A shutdown doesn't wake this wait, so it's made a second at a time.
+    outcome = connection.wait_for(
+      machine.tubes_left,
+      min(deadline - Clock.monotonic(), 1s),
+      () => shared_state.read(Centrifuge, state => state.report(id)?.status() != :waiting),
+    )
+    if outcome is :condition_met { return }
+  }
 }
 
 // The listener calls this whenever a connection ends, unless handle_connection returned normally.
