@@ -1,0 +1,118 @@
+// Plays random days at the lab, watched by an observer that keeps its own books. It reads only what
+// a caller could: the speed, the lid, the buckets and the reports.
+import random
+import ./loads { Load }
+import ./tubes { Grams, Recipe, TubeWeight }
+
+const recipes = [
+  Recipe { rpm: 450, seconds: 6 },
+  Recipe { rpm: 450, seconds: 7 },
+  Recipe { rpm: 1000, seconds: 6 },
+]
+
+type Observer {
+  tubes: Map<Text, Tube> = Map(),            // Those presented and not taken back.
+  seconds_at_speed: Map<Text, Int> = Map(),  // For each of those.
+  aborted_runs: Set<Int> = Set(),
+  outcomes: Set<Status> = Set(),
+}
+
+fn random_tube(edit rng: random.Rng) -> Tube {
+  Tube {
+    id: "t{rng.below(60)}",  // Few ids, so that they clash and are used again.
+    weight: TubeWeight(Grams.units(50 + rng.below(201))),
+    recipe: recipes[rng.below(recipes.size)],
+    urgency: if rng.below(5) == 0 { :urgent } else { :routine },
+  }
+}
+
+// A caller's request, which may be refused.
+fn Observer.act(edit self, edit state: Machine, edit rng: random.Rng) {
+  match rng.below(100) {
+    0..=44 => {
+      tube = random_tube(edit rng)
+      state.add(tube)
+      expect not @tubes.has(tube.id)
+      @tubes[tube.id] = tube
+      @seconds_at_speed[tube.id] = 0
+    }
+    45..=79 => {
+      id = "t{rng.below(60)}"
+      _ = state.hand_back(id)
+      expect @tubes.swap_remove(id) is not none
+    }
+    80..=82 => {
+      state.abort()
+      @aborted_runs.add(state.run)
+    }
+    83..=89 => state.sag(Seconds(1 + rng.below(12)))
+    90..=92 => state.hold_lid()
+    else => state.release_lid()
+  }
+}
+
+fn Observer.watch_a_second(edit self, edit state: Machine) {
+  speed_before = Int(state.cycle.rotor.speed)
+  state.tick()
+  rotor = state.cycle.rotor
+  if rotor.speed == 0 { return }
+
+  expect rotor.lid is :closed
+  load = rotor.load else panic("the rotor turns with nothing in it")
+  expect (@weigh(load, :a) - @weigh(load, :c)).abs() <= 1.0
+  expect (@weigh(load, :b) - @weigh(load, :d)).abs() <= 1.0
+  for seat in load.seats {
+    recipe = @tubes[seat.tube.id].recipe
+    expect recipe == @tubes[load.seats[0].tube.id].recipe
+    if speed_before == recipe.rpm and rotor.speed == recipe.rpm {
+      @seconds_at_speed[seat.tube.id] += 1
+    }
+  }
+}
+
+fn Observer.weigh(self, load: Load, bucket: Bucket) -> Grams {
+  var total: Grams = 0.0
+  for seat in load.seats {
+    if seat.bucket == bucket { total += @tubes[seat.tube.id].weight }
+  }
+
+  for dummy in load.dummies {
+    if dummy.bucket == bucket { total += dummy.weight }
+  }
+
+  total
+}
+
+fn Observer.check_reports(edit self, state: Machine) {
+  reports = state.reports()
+  expect reports.map(report => "{report.id()}") == @tubes.keys().sorted()
+  for report in reports {
+    expect state.report(report.id()) == report
+    :finished(spin) = report else continue
+    seconds = @seconds_at_speed[spin.tube.id]
+    expect spin.tube == @tubes[spin.tube.id] and spin.seconds_at_speed == seconds
+    if @aborted_runs.has(spin.run) {
+      expect report.status() is :interrupted and seconds < spin.tube.recipe.seconds
+    } else {
+      expect report.status() is :spun and seconds == spin.tube.recipe.seconds
+    }
+
+    @outcomes.add(report.status())
+  }
+}
+
+test "every rule holds through a busy day, and no tube is left waiting at its end" {
+  set_time_limit(120s)
+  var rng = random.new(each(1, 2, 3, 4)), state = Machine {}, observer = Observer {}
+  for _ in 0..3_000 {
+    observer.act(edit state, edit rng) catch _ {}
+    observer.watch_a_second(edit state)
+    observer.check_reports(state)
+  }
+
+  state.release_lid()
+  for _ in 0..1_200 { observer.watch_a_second(edit state) }
+  observer.check_reports(state)
+  expect state.reports().all(report => report.status() is not :waiting)
+  expect observer.outcomes.size == 2
+}
