@@ -11,7 +11,7 @@ import ./talk
 
 data Options is cli.Cli {
   listen: net.Address,        // where callers connect
-  time_scale: TimeScale = 1,  // how many times faster than life the machine runs, up to 1000
+  time_scale: TimeScale = 1,  // how many times faster than life the machine runs
 }
 
 // The exit code is 2 for a bad option, and 1 for any other failure.

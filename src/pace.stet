@@ -6,19 +6,19 @@ import ./machine { Centrifuge }
 // How many of the machine's seconds pass in a real one.
 pub type TimeScale = Int where 1 <= it <= 1_000
 
-// Runs until it's canceled. After a late wake it plays every second that it missed.
+// Runs until it's canceled. After a late wake it plays every second that it missed, and lets
+// callers in between them, since planning a load can take longer than a scaled second.
 pub fn keep_time(scale: TimeScale) {
   started = Clock.monotonic()
   loop {
-    due = ((Clock.monotonic() - started) * scale).seconds()
+    now = shared_state.read(Centrifuge, state => state.now)
+    due = started + Duration.from_seconds(now + 1) / scale
+    if tasks.sleep(max(due - Clock.monotonic(), 0s)) is not :woke { return }
+
     shared_state.change(Centrifuge, (state, tx) => {
       finished = state.output.size()
-      while state.now < due { state.tick() }
+      state.tick()
       if state.output.size() > finished { tx.wake_all(machine.tubes_left) }
     })
-
-    // The division rounds down, and the extra microsecond keeps the wake from being early.
-    next = started + Duration.from_seconds(due + 1) / scale + 1us
-    if tasks.sleep(next - Clock.monotonic()) is not :woke { return }
   }
 }
