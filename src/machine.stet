@@ -141,6 +141,7 @@ pub fn Machine.tick(edit self) {
   claim every id: Text {
     if not old @output.has(id) and @output.get(id) is some(spin) {
       old @cycle.rotor.load is some(load)
+        and load.has(id)
         and spin.tube.recipe == load.recipe
         and spin.seconds_at_speed == old @cycle.rotor.seconds_at_speed
     }
@@ -149,6 +150,12 @@ pub fn Machine.tick(edit self) {
   // What's been reported of a finished tube doesn't change.
   claim every id: Text {
     if old @output.has(id) { @output.get(id) == old @output.get(id) }
+  }
+
+  // The machine doesn't stand ready and idle while a tube has waited its time.
+  claim every entry in @queue.entries {
+    spec patience = if entry.tube.urgency is :urgent { 15 } else { 300 }
+    if @cycle.phase is :idle and not @cycle.is_lid_held { @now - entry.arrived < patience }
   }
 
   @now += 1
