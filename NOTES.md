@@ -17,3 +17,14 @@ SPEC.md is a short brief. These are the choices that its owner is likeliest to w
 5. No tube is lost, or in two places at once.
 6. An urgent tube doesn't wait for a batch to fill, and urgent tubes can't keep a routine one
    waiting for ever.
+
+## Other rules
+- The machine moves in whole seconds of its own clock, so a wait can be up to one of them short.
+- A batch is fixed once loading begins. A tube that comes later waits, even if it's urgent.
+- Any caller can `CLOSE` a held lid, and it stays held when the caller who opened it disconnects.
+- The lid stays locked even if a sag has brought the rotor to rest. `ABORT` frees it.
+- A second `SAG` can lengthen the one in progress, but not shorten it. A sag ends with its run.
+- `ABORT` doesn't pause the machine, which goes on to the next batch.
+- Once a finished tube is taken, its id can be used again.
+- A shutdown answers each `WAIT` with the tube's report as it stands.
+- A connection that's silent for three real hours is closed.

@@ -1,3 +1,100 @@
 # Self-loading lab centrifuge
 
-A TCP server that plays a centrifuge with a loading arm, for testing a lab's automation.
+A TCP server that plays a centrifuge with a loading arm, for testing a lab's automation. Callers
+present made-up tubes. The machine forms batches, balances them with water-filled dummies, spins
+them, and reports each tube as `waiting`, `spun` or `interrupted`.
+
+    stet build
+    tmp/main --listen 127.0.0.1:9000 --time-scale 100
+
+`--time-scale`, from 1 (the default) to 1000, is how many of the machine's seconds pass in a real
+one. Nothing is saved. There's no sign-in, so anyone who can connect can take any tube or abort a run.
+
+Here is a session, in which the lines with `>` are sent:
+
+    > ADD S-101 12.4 3000 600 routine
+    OK
+    > ADD S-102 9.0 3000 600 routine
+    OK
+    > ADD S-103 11.1 3000 600 urgent
+    OK
+    > ADD P-7 11.5 1500 900 routine
+    OK
+    > WAIT P-7 1
+    OK P-7 waiting
+    > BUCKETS
+    OK 4
+    A 21.4 S-101=12.4 S-102=9.0
+    B 0.0
+    C 21.1 S-103=11.1 (dummy)=10.0
+    D 0.0
+    > OPEN
+    ERR lid_locked
+    > WAIT S-103 60
+    OK S-103 spun run=1 bucket=C at_speed=600/600
+    > ABORT
+    OK
+    > WAIT P-7 60
+    OK P-7 interrupted run=2 bucket=A at_speed=0/900
+
+## The protocol
+A request is one line of words, of up to 256 bytes. The reply is `OK …`, or `ERR reason` if nothing
+was done. A listing is `OK n`, followed by n lines.
+
+| Request | What it does | Refusals |
+|-|-|-|
+| `ADD id grams rpm seconds urgency` | Presents a tube. Its recipe is `seconds` at `rpm`, and it's `urgent` or `routine` | `duplicate_id`, `queue_full`, `machine_full` |
+| `TUBE id` | Reports on a tube | `no_such_tube` |
+| `WAIT id seconds` | The same, once the tube has stopped waiting or that many *real* seconds have passed | `no_such_tube` |
+| `TAKE id` | Removes a queued or finished tube, with its last report | `no_such_tube`, `in_rotor` |
+| `LIST` | Lists every tube's report, in order of id | |
+| `STATUS` | Shows the machine, as in `spinning time=100 run=1 lid=closed rpm=3000 queued=1 finished=0` | |
+| `BUCKETS` | Lists each bucket's weight and contents, or nothing between runs | |
+| `ABORT` | Ends a run that's loading or spinning. Its tubes come out `interrupted` | `not_running` |
+| `SAG seconds` | Cuts the motor's power during a spin. The rotor coasts, and then makes up the lost time | `not_running` |
+| `OPEN` | Holds the lid open (`lid=held`), so that no batch is formed and no spin starts | `lid_locked` |
+| `CLOSE` | Lets go of the lid | |
+
+An id is 1 to 32 letters, digits, `-` or `_`. Grams are 5.0 to 25.0, in tenths, rpm is 100 to 10,000,
+and seconds are 1 to 7,200. Anything else gets `bad_id`, `bad_weight`, `bad_rpm`, `bad_seconds`,
+`bad_urgency` or `bad_arguments`. The connection is closed after `unknown_command`, `line_too_long`
+and `server_full`.
+
+A tube is `waiting` until the arm has unloaded it. Once it's in a run, its report also has the run,
+the bucket, and its seconds at full speed out of those that it needs. The queue holds 1,000 tubes,
+and the whole machine 10,000, so `TAKE` the finished ones.
+
+## The machine
+- **Balance.** There are four buckets of four slots. A is opposite C, and B is opposite D. Opposing
+  buckets may differ by 1.0 g. Dummies weigh 6, 8, … 20 g, and a pair of buckets gets two at most.
+- **When a run starts.** An idle machine starts one when 16 tubes share a recipe, an urgent tube has
+  waited 15 s, or a routine tube has waited 300 s.
+- **Who leads it.** The oldest urgent tube, or else the oldest routine tube that made the run due.
+  But once two runs in a row have left the oldest overdue routine tube behind, it leads the third.
+- **Who else goes.** The tubes with the lead's recipe line up behind it, urgent ones first, and then
+  by age. The run takes as many from the front as can be balanced, with the fewest dummies.
+- **The run** is `loading`, `spinning`, `braking` and `unloading`, and then the machine is `idle`.
+  The arm takes 2 s for each tube or dummy, each way. Each second, the rotor gains 200 rpm under
+  power, and loses 250 when braking or 50 when coasting.
+
+## What's proved, and what's tested
+These are proved of the machine's state, whatever callers do:
+- The lid is closed whenever the rotor turns.
+- The rotor only turns with opposing buckets within 1.0 g, and with tubes of one recipe. The planner
+  that proposes a layout isn't proved. Its layout is checked for every run, and it's proved that no
+  load gets round that check.
+- A second counts toward a spin only if it began and ended at the recipe's speed. A tube is `spun`
+  exactly when it has come out with its whole time counted.
+- A tube that was accepted stays in the machine until it's taken, and is in just one of the queue,
+  the rotor and the output rack.
+- Unless the lid is held, no second ends with the machine idle and a tube past its 15 s or 300 s.
+
+The rest is only tested: that the planner always finds a load (any twelve tubes fit), that it takes
+the most tubes and the fewest dummies, who leads and joins a run, that runs come to an end, the
+timings, and the reading of requests and wording of replies. The tests include random days under an
+observer that keeps its own books, callers that race, and the built server filled to its limits.
+
+## The files
+In src/, loads.stet and rotor.stet hold the safety rules. planner.stet balances a batch,
+batching.stet chooses it, and cycle.stet runs it. machine.stet joins those, and pace.stet drives its
+clock. requests.stet, replies.stet and talk.stet are the protocol.
