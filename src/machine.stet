@@ -31,6 +31,21 @@ pub type Machine {
     Int(@queue.has(id)) + Int(@cycle.has(id)) + Int(@output.has(id)) <= 1
   }
 
+  // A tube only leaves by being taken, and what's been reported of a finished one doesn't change.
+  claim every method except [hand_back] {
+    every id: Text {
+      (not (old self).has(id) or @has(id))
+        and (not old @output.has(id) or @output.get(id) == old @output.get(id))
+    }
+  }
+
+  // Only the passing of time brings a tube out, and `tick` says what it comes out with.
+  claim every method except [tick] {
+    every id: Text {
+      if @output.has(id) { @output.get(id) == old @output.get(id) }
+    }
+  }
+
 fn Machine.visit_tables(edit self, edit visitor: Visitor) { @output.visit(edit visitor) }
 
 pub fn new() -> SharedState<Machine> { shared_state.new(Machine {}, Machine.visit_tables) }
@@ -64,6 +79,8 @@ pub fn Report.status(self) -> Status {
 
 pub fn Machine.report(self, id: Str) -> Report? {
   claim (result is not none) == @has(id)
+  claim (result is some(:finished(_))) == @output.has(id)
+  claim if result is some(:finished(spin)) { @output.get(id) == spin }
 
   if @output.get(id) is some(spin) { return :finished(spin) }
   if @queue.find(id) is some(tube) { return :queued(tube) }
@@ -145,11 +162,6 @@ pub fn Machine.tick(edit self) {
         and spin.tube.recipe == load.recipe
         and spin.seconds_at_speed == old @cycle.rotor.seconds_at_speed
     }
-  }
-
-  // What's been reported of a finished tube doesn't change.
-  claim every id: Text {
-    if old @output.has(id) { @output.get(id) == old @output.get(id) }
   }
 
   // The machine doesn't stand ready and idle while a tube has waited its time.
