@@ -1,5 +1,7 @@
 // The tubes that wait for the rotor, and the choice of when to start a run and whom to put in it.
 // Each run has a lead tube, which sets its recipe and is sure of a slot.
+part proofs/batching
+
 import ./loads { capacity, Load }
 import ./planner
 import ./refusal { Refusal }
@@ -113,6 +115,7 @@ fn Queue.oldest_with_full_batch(self) -> Entry? {
 // The lead, and then the others with its recipe: urgent before routine, and oldest first.
 fn Queue.line_behind(self, lead: Tube) -> List<Tube> {
   claim result.size >= 1 and result[0] == lead
+  claim result.all_distinct(tube => tube.id)
   claim every tube in result { tube.id == lead.id or @has(tube.id) }
 
   others = @entries
@@ -120,5 +123,11 @@ fn Queue.line_behind(self, lead: Tube) -> List<Tube> {
     .filter(tube => tube.recipe == lead.recipe and tube.id != lead.id)
   urgent = others.filter(tube => tube.urgency is :urgent)
   routine = others.filter(tube => tube.urgency is :routine)
+  proof filter_keeps_ids_distinct(
+    @entries.map(entry => entry.tube),
+    tube => tube.recipe == lead.recipe and tube.id != lead.id,
+  )
+  proof filter_keeps_ids_distinct(others, tube => tube.urgency is :urgent)
+  proof filter_keeps_ids_distinct(others, tube => tube.urgency is :routine)
   [lead] + urgent + routine
 }

@@ -30,6 +30,9 @@ pub type Load {
   claim every bucket: Bucket { slots_used(@seats, @dummies, bucket) <= slots_per_bucket }
   claim 1 <= @seats.size <= capacity
 
+  // No tube has two seats.
+  claim @seats.all_distinct(seat => seat.tube.id)
+
 // Opposing buckets differ by a gram at most, and every tube asked for the load's recipe.
 pub spec fn Load.is_safe_to_spin(self) -> Bool {
   -10 <= @tenths_in(:a) - @tenths_in(:c) <= 10
@@ -44,6 +47,7 @@ spec fn Load.tenths_in(self, bucket: Bucket) -> Int {
 
 // Returns none unless the layout seats every tube, fits the buckets and is safe to spin.
 pub fn Load.of(batch: [Tube], layout: Layout) -> Load? {
+  proved require batch.all_distinct(tube => tube.id)
   claim if result is some(load) { load.tubes() == batch }
 
   if batch.size > capacity or layout.buckets.size != batch.size { return none }

@@ -9,7 +9,7 @@ const dummy_weights: List<DummyWeight> = [6.0, 8.0, 10.0, 12.0, 14.0, 16.0, 18.0
 
 // Loads as many tubes from the front of the line as can be balanced, with the fewest dummies.
 pub fn plan(line: [Tube]) -> Load {
-  require not line.is_empty()
+  proved require not line.is_empty() and line.all_distinct(tube => tube.id)
   claim result.seats.size <= line.size and result.tubes() == line[..result.seats.size]
 
   // Sixteen tubes may balance where fifteen don't, so every count is tried.
