@@ -33,12 +33,18 @@ pub fn Queue.new() -> Queue { Queue {} }
 
 pub fn Queue.has(self, id: Str) -> Bool { @entries.any(entry => entry.tube.id == id) }
 
+// It has this very tube, with the same weight, recipe and urgency.
+pub spec fn Queue.holds(self, tube: Tube) -> Bool {
+  any entry in @entries { entry.tube == tube }
+}
+
 pub fn Queue.find(self, id: Str) -> Tube? {
   (try @entries.first_where(entry => entry.tube.id == id)).tube
 }
 
 pub fn Queue.add(edit self, tube: Tube, now: Size) {
   proved require not @has(tube.id)
+  claim if succeeds { @entries == old @entries + [Entry { tube, arrived: now }] }
 
   if @entries.size >= max_queued { fail Refusal.queue_full }
   @entries.push(Entry { tube, arrived: now })
@@ -46,6 +52,7 @@ pub fn Queue.add(edit self, tube: Tube, now: Size) {
 
 pub fn Queue.remove(edit self, id: Str) {
   claim every other: Text { @has(other) == (other != id and (old self).has(other)) }
+  claim @entries == (old @entries).filter(entry => entry.tube.id != id)
 
   @entries.retain(entry => entry.tube.id != id)
 }
@@ -78,6 +85,12 @@ pub fn Queue.take_load(edit self, now: Size) -> Load? {
     every id: Text { not (@has(id) and load.has(id)) }
   }
 
+  // The tubes go as they were queued, and the rest keep their order and their times.
+  claim if result is some(load) {
+    (every seat in load.seats { (old self).holds(seat.tube) })
+      and @entries == (old @entries).filter(entry => not load.has(entry.tube.id))
+  }
+
   lead = try @choose_lead(now)
   line = @line_behind(lead.tube)
   load = planner.plan(line)
@@ -91,7 +104,7 @@ pub fn Queue.take_load(edit self, now: Size) -> Load? {
 // A run is due once a tube is overdue or a recipe has enough tubes to fill the rotor. Whatever made
 // it due, an urgent tube goes first, since it would otherwise have a whole run to wait.
 fn Queue.choose_lead(self, now: Size) -> Entry? {
-  claim if result is some(lead) { @has(lead.tube.id) }
+  claim if result is some(lead) { @entries.has(lead) }
 
   routine = @oldest_overdue_routine(now)
   if routine is not none and @passes >= max_passes { return routine }
@@ -116,7 +129,9 @@ fn Queue.oldest_with_full_batch(self) -> Entry? {
 fn Queue.line_behind(self, lead: Tube) -> List<Tube> {
   claim result.size >= 1 and result[0] == lead
   claim result.all_distinct(tube => tube.id)
-  claim every tube in result { tube.id == lead.id or @has(tube.id) }
+  claim every tube in result {
+    tube.recipe == lead.recipe and (tube == lead or @holds(tube))
+  }
 
   others = @entries
     .map(entry => entry.tube)

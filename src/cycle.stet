@@ -4,7 +4,7 @@ must only panic explicitly
 import ./loads { Load }
 import ./refusal { Refusal }
 import ./rotor { Rotor }
-import ./tubes { Seconds }
+import ./tubes { Seconds, Tube }
 
 const arm_seconds_per_item = 2
 
@@ -26,6 +26,8 @@ pub type Cycle {
 pub fn Cycle.new() -> Cycle { Cycle {} }
 
 pub fn Cycle.has(self, id: Str) -> Bool { @rotor.load is some(load) and load.has(id) }
+
+pub spec fn Cycle.holds(self, tube: Tube) -> Bool { @rotor.load is some(load) and load.holds(tube) }
 
 pub fn Cycle.can_begin(self) -> Bool { @phase is :idle and not @is_lid_held }
 

@@ -83,4 +83,9 @@ pub fn Load.tubes(self) -> List<Tube> { @seats.map(seat => seat.tube) }
 
 pub fn Load.seat_of(self, id: Str) -> read Seat? { @seats.first_where(seat => seat.tube.id == id) }
 
+// It has this very tube, with the same weight, recipe and urgency.
+pub spec fn Load.holds(self, tube: Tube) -> Bool {
+  any seat in @seats { seat.tube == tube }
+}
+
 pub fn Load.has(self, id: Str) -> Bool { @seats.any(seat => seat.tube.id == id) }

@@ -31,6 +31,18 @@ pub type Machine {
     Int(@queue.has(id)) + Int(@cycle.has(id)) + Int(@output.has(id)) <= 1
   }
 
+  // The rack files each tube under its own id.
+  claim every id: Text {
+    if @output.get(id) is some(spin) { spin.tube.id == id }
+  }
+
+  // Every tube is one that a caller presented, with the same weight, recipe and urgency.
+  claim every method except [add] {
+    every tube: Tube {
+      if @holds(tube) { (old self).holds(tube) }
+    }
+  }
+
   // A tube only leaves by being taken, and what's been reported of a finished one doesn't change.
   claim every method except [hand_back] {
     every id: Text {
@@ -63,6 +75,13 @@ pub fn Report.id(self) -> Str {
   }
 }
 
+spec fn Report.tube(self) -> Tube {
+  match self {
+    :queued(tube) => tube
+    :in_rotor(spin) | :finished(spin) => spin.tube
+  }
+}
+
 pub fn Report.status(self) -> Status {
   claim (result is :spun)
     == (self is :finished(spin) and spin.seconds_at_speed >= spin.tube.recipe.seconds)
@@ -79,6 +98,7 @@ pub fn Report.status(self) -> Status {
 
 pub fn Machine.report(self, id: Str) -> Report? {
   claim (result is not none) == @has(id)
+  claim if result is some(report) { report.tube().id == id and @holds(report.tube()) }
   claim (result is some(:finished(_))) == @output.has(id)
   claim if result is some(:finished(spin)) { @output.get(id) == spin }
 
@@ -90,6 +110,11 @@ pub fn Machine.report(self, id: Str) -> Report? {
 }
 
 fn Machine.has(self, id: Str) -> Bool { @queue.has(id) or @cycle.has(id) or @output.has(id) }
+
+// It has this very tube, and not just one with its id.
+spec fn Machine.holds(self, tube: Tube) -> Bool {
+  @queue.holds(tube) or @cycle.holds(tube) or @output.get(tube.id)?.tube == tube
+}
 
 // Every tube in the machine, in order of id.
 pub fn Machine.reports(self) -> List<Report> {
@@ -117,6 +142,11 @@ pub fn Machine.tube_count(self) -> Int {
 pub fn Machine.add(edit self, tube: Tube) {
   claim if succeeds {
     every id: Text { @has(id) == (id == tube.id or (old self).has(id)) }
+  }
+
+  // It's stored as it was presented, and no other tube changes.
+  claim every other: Tube {
+    @holds(other) == ((succeeds and other == tube) or (old self).holds(other))
   }
 
   if @has(tube.id) { fail Refusal.duplicate_id }
@@ -158,7 +188,7 @@ pub fn Machine.tick(edit self) {
   claim every id: Text {
     if not old @output.has(id) and @output.get(id) is some(spin) {
       old @cycle.rotor.load is some(load)
-        and load.has(id)
+        and load.holds(spin.tube)
         and spin.tube.recipe == load.recipe
         and spin.seconds_at_speed == old @cycle.rotor.seconds_at_speed
     }
@@ -199,7 +229,8 @@ spec fn is_shelved(
   every id: Text {
     if seats.any(seat => seat.tube.id == id) {
       after.get(id) is some(spin)
-        and spin.tube.recipe == unloaded.load.recipe
+        and spin.tube.id == id
+        and unloaded.load.holds(spin.tube)
         and spin.seconds_at_speed == unloaded.seconds_at_speed
     } else {
       after.get(id) == before.get(id)
