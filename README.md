@@ -71,6 +71,7 @@ and the whole machine 10,000, so `TAKE` the finished ones.
   waited 15 s, or a routine tube has waited 300 s.
 - **Who leads it.** The oldest urgent tube, or else the oldest routine tube that made the run due.
   But once two runs in a row have left the oldest overdue routine tube behind, it leads the third.
+  The count starts afresh for the next such tube, whether this one was spun or taken.
 - **Who else goes.** The tubes with the lead's recipe line up behind it, urgent ones first, and then
   by age. The run takes as many from the front as can be balanced, with the fewest dummies.
 - **The run** is `loading`, `spinning`, `braking` and `unloading`, and then the machine is `idle`.

@@ -21,7 +21,7 @@ fn Entry.is_overdue(self, now: Size) -> Bool { now - @arrived >= @tube.urgency.p
 
 pub type Queue {
   pub readonly entries: List<Entry> = [],  // Oldest first.
-  passes: Size = 0,
+  passes: Size = 0,  // How many runs have left the oldest routine tube behind.
 }
   claim @entries.size <= max_queued
   claim @passes <= max_passes
@@ -54,6 +54,8 @@ pub fn Queue.remove(edit self, id: Str) {
   claim every other: Text { @has(other) == (other != id and (old self).has(other)) }
   claim @entries == (old @entries).filter(entry => entry.tube.id != id)
 
+  // The count is that tube's own, so the next one mustn't inherit it.
+  if @oldest_routine() is some(oldest) and oldest.tube.id == id { @passes = 0 }
   @entries.retain(entry => entry.tube.id != id)
 }
 
@@ -114,6 +116,8 @@ fn Queue.choose_lead(self, now: Size) -> Entry? {
 }
 
 fn Queue.oldest_urgent(self) -> Entry? { @entries.first_where(entry => entry.is_urgent()) }
+
+fn Queue.oldest_routine(self) -> Entry? { @entries.first_where(entry => not entry.is_urgent()) }
 
 fn Queue.oldest_overdue_routine(self, now: Size) -> Entry? {
   @entries.first_where(entry => not entry.is_urgent() and entry.is_overdue(now))

@@ -78,6 +78,34 @@ test "a flood with its own recipe can't keep a routine tube from a slot" {
   expect queue.next_ids(1_000).starts_with("slow rush32 ")
 }
 
+// Two runs have left "slow" behind, so it's owed the next.
+fn queue_that_owes_a_run() -> Queue {
+  var queue = Queue()
+  queue.present("slow", plasma, :routine)
+  for i in 0..3 {
+    queue.present("rush{i}", Recipe { rpm: 900, seconds: 1 + i }, :urgent)
+  }
+
+  for i in 0..2 { expect queue.next_ids(300) == "rush{i}" }
+  queue
+}
+
+test "the run that's owed to a tube isn't passed on when the tube is taken" {
+  var queue = queue_that_owes_a_run()
+  queue.remove("slow")
+  id = each("slow", "later")
+  queue.present(id, plasma, :routine, now: 300)
+  expect queue.next_ids(600) == "rush2"
+  expect queue.next_ids(600) == id
+}
+
+test "taking another tube doesn't cost a routine tube the run that it's owed" {
+  var queue = queue_that_owes_a_run()
+  queue.present("other", serum, each(Urgency.all), now: 300)
+  queue.remove("other")
+  expect queue.next_ids(600) == "slow"
+}
+
 test "the queue holds a thousand tubes" {
   var queue = Queue()
   for i in 0..1_000 { queue.present("t{i}", serum, :routine) }

@@ -85,6 +85,27 @@ test "a tube can be taken before its run or after it, which frees its id" with s
   })
 }
 
+test "an urgent tube doesn't give way to a routine one that no run left behind" with scenarios {
+  with_server(() => {
+    expect ask("OPEN") == "OK"
+    expect ask("ADD slow 12 100 5 routine") == "OK"
+    expect ask("ADD a 12 200 5 urgent") == "OK"
+    expect ask("ADD b 12 200 300 urgent") == "OK"
+    wait(300s)
+    expect ask("CLOSE") == "OK"
+    wait(20s)
+    expect ask("STATUS").starts_with("OK spinning time=320 run=2 ")
+
+    // Both runs left "slow" behind. Its successor is overdue by the time that the second ends.
+    expect ask("TAKE slow") == "OK slow waiting"
+    expect ask("ADD later 12 100 5 routine") == "OK"
+    expect ask("ADD rush 12 200 5 urgent") == "OK"
+    wait(400s)
+    expect ask("TUBE rush") == "OK rush spun run=3 bucket=A at_speed=5/5"
+    expect ask("TUBE later") == "OK later spun run=4 bucket=A at_speed=5/5"
+  })
+}
+
 test "of callers that take the same tube at once, just one gets it" with scenarios {
   with_server(() => {
     expect ask("ADD a 12 3000 600 routine") == "OK"
