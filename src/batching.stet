@@ -19,15 +19,48 @@ fn Entry.is_urgent(self) -> Bool { @tube.urgency is :urgent }
 
 fn Entry.is_overdue(self, now: Size) -> Bool { now - @arrived >= @tube.urgency.patience }
 
+// A run that has begun, and the oldest overdue routine tube of that moment.
+spec data PastRun { began: Int, next_routine: Entry? }
+
 pub type Queue {
   pub readonly entries: List<Entry> = [],  // Oldest first.
   passes: Size = 0,  // How many runs have left the oldest routine tube behind.
+  runs: ProofOnly<List<PastRun>> = proof_only([]),
 }
   claim @entries.size <= max_queued
   claim @passes <= max_passes
   claim every i in 0..@entries.size {
     every j in 0..i { @entries[i].tube.id != @entries[j].tube.id }
   }
+
+  claim every i in 0..@entries.size {
+    every j in 0..i { @entries[j].arrived <= @entries[i].arrived }
+  }
+
+  claim every run in @runs {
+    if run.next_routine is some(entry) { entry.arrived + 300 <= run.began }
+  }
+
+  // The counter is the number of runs that really left that tube behind, and no other's.
+  claim if @oldest_routine() is none { @passes == 0 }
+  claim every entry in @entries {
+    @times_passed(entry) == if @oldest_routine() == entry { @passes } else { 0 }
+  }
+
+  // Only `take_load` starts a run.
+  claim every method except [take_load] { @runs == old @runs }
+
+// For a tube that's still queued, how many runs began when it was the oldest overdue routine one.
+spec fn Queue.times_passed(self, entry: Entry) -> Int {
+  @runs.count(run => run.next_routine == entry)
+}
+
+// No tube arrived after this time, and no run began after it.
+pub spec fn Queue.is_no_later_than(self, now: Int) -> Bool {
+  (every entry in @entries { entry.arrived <= now }) and (every run in @runs { run.began <= now })
+}
+
+pub spec fn Queue.run_count(self) -> Int { @runs.size }
 
 pub fn Queue.new() -> Queue { Queue {} }
 
@@ -43,7 +76,7 @@ pub fn Queue.find(self, id: Str) -> Tube? {
 }
 
 pub fn Queue.add(edit self, tube: Tube, now: Size) {
-  proved require not @has(tube.id)
+  proved require not @has(tube.id) and @is_no_later_than(now)
   claim if succeeds { @entries == old @entries + [Entry { tube, arrived: now }] }
 
   if @entries.size >= max_queued { fail Refusal.queue_full }
@@ -61,20 +94,31 @@ pub fn Queue.remove(edit self, id: Str) {
 
 // Removes the next run's tubes and returns their load, unless it's better to go on waiting.
 pub fn Queue.take_load(edit self, now: Size) -> Load? {
+  proved require @is_no_later_than(now)
+
+  // Every run goes on record.
+  claim if result is not none {
+    @runs
+      == old @runs + [PastRun { began: now, next_routine: (old self).oldest_overdue_routine(now) }]
+  }
+
   // A tube is never kept past its patience for the sake of a fuller batch.
   claim every entry in old @entries {
     spec patience = if entry.tube.urgency is :urgent { 15 } else { 300 }
     if now - entry.arrived >= patience { result is not none }
   }
 
-  // The oldest urgent tube is in the run, unless that's owed to a routine tube.
-  claim if result is some(load) and old @passes < 2 and (old self).oldest_urgent() is some(entry) {
-    load.has(entry.tube.id)
+  // The oldest urgent tube is in the run, unless it gives way to one that two runs left behind.
+  claim if result is some(load) and (old self).oldest_urgent() is some(urgent) {
+    load.has(urgent.tube.id)
+      or ((old self).oldest_overdue_routine(now) is some(entry)
+        and (old self).times_passed(entry) == 2
+        and load.has(entry.tube.id))
   }
 
   // The oldest overdue routine tube is left behind by two runs at most.
   claim if result is some(load) and (old self).oldest_overdue_routine(now) is some(entry) {
-    if load.has(entry.tube.id) { @passes == 0 } else { @passes == old @passes + 1 <= 2 }
+    load.has(entry.tube.id) or @times_passed(entry) == (old self).times_passed(entry) + 1 <= 2
   }
 
   // A tube leaves the queue exactly when it's in the load, and the load has no others.
@@ -97,9 +141,19 @@ pub fn Queue.take_load(edit self, now: Size) -> Load? {
   line = @line_behind(lead.tube)
   load = planner.plan(line)
   prove every i in 0..load.seats.size { load.seats[i].tube == line[i] }
-  is_passed = @oldest_overdue_routine(now) is some(entry) and not load.has(entry.tube.id)
+  next_routine = @oldest_overdue_routine(now)
+  prove next_routine is none or next_routine == @oldest_routine()
+  prove if next_routine is none { @passes == 0 }
+  @runs = proof_only(@runs + [PastRun { began: now, next_routine }])
+  is_passed = next_routine is some(entry) and not load.has(entry.tube.id)
   @passes = if is_passed { @passes + 1 } else { 0 }
   @entries.retain(entry => not load.has(entry.tube.id))
+  prove if is_passed { @oldest_routine() == next_routine }
+  prove every entry in @entries {
+    @runs.count(run => run.next_routine == entry)
+      == (old self).times_passed(entry) + Int(next_routine == entry)
+  }
+
   load
 }
 

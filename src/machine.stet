@@ -26,6 +26,9 @@ pub type Machine {
   pub readonly run: Size = 0,  // The number of the latest run. The first is 1.
   pub readonly output: Table<Text, Spin> = Table(),
 }
+  // The queue goes by the machine's clock, and its record of runs has every one.
+  claim @queue.is_no_later_than(@now) and @queue.run_count() == @run
+
   // No tube is in two places.
   claim every id: Text {
     Int(@queue.has(id)) + Int(@cycle.has(id)) + Int(@output.has(id)) <= 1
