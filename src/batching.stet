@@ -13,7 +13,11 @@ const max_queued = 1_000
 // How many runs in a row may leave the oldest overdue routine tube behind.
 const max_passes = 2
 
-pub data Entry { tube: Tube, arrived: Size }
+pub data Entry {
+  tube: Tube,
+  arrived: Size,
+  found_ahead: ProofOnly<Int>,  // How many tubes of its urgency were queued when it arrived.
+}
 
 fn Entry.is_urgent(self) -> Bool { @tube.urgency is :urgent }
 
@@ -47,13 +51,30 @@ pub type Queue {
     @times_passed(entry) == if @oldest_routine() == entry { @passes } else { 0 }
   }
 
+  // Each run that leaves a tube behind moves it up the line, or turns the counter in its favor.
+  claim every entry in @entries { is_on_schedule(entry, @entries, @runs, @passes) }
+
   // Only `take_load` starts a run.
   claim every method except [take_load] { @runs == old @runs }
+
+// However many tubes come later, the runs that begin without a tube are limited by the tubes that
+// were there before it. A routine tube's are counted from the end of its 300 s.
+pub proof fn no_tube_waits_for_ever(queue: Queue) {
+  claim every entry in queue.entries {
+    match entry.tube.urgency {
+      :urgent => 2 * queue.runs_from(entry.arrived + 1) <= 3 * entry.found_ahead + 2
+      :routine => queue.runs_from(entry.arrived + 300) <= 3 * entry.found_ahead + 2
+    }
+  }
+}
 
 // For a tube that's still queued, how many runs began when it was the oldest overdue routine one.
 spec fn Queue.times_passed(self, entry: Entry) -> Int {
   @runs.count(run => run.next_routine == entry)
 }
+
+// How many runs began at this time or later.
+spec fn Queue.runs_from(self, time: Int) -> Int { @runs.count(run => run.began >= time) }
 
 // No tube arrived after this time, and no run began after it.
 pub spec fn Queue.is_no_later_than(self, now: Int) -> Bool {
@@ -77,10 +98,19 @@ pub fn Queue.find(self, id: Str) -> Tube? {
 
 pub fn Queue.add(edit self, tube: Tube, now: Size) {
   proved require not @has(tube.id) and @is_no_later_than(now)
-  claim if succeeds { @entries == old @entries + [Entry { tube, arrived: now }] }
+  claim if succeeds {
+    @entries.last() is some(entry)
+      and @entries == old @entries + [entry]
+      and entry.tube == tube
+      and entry.arrived == now
+      and entry.found_ahead == (old @entries).count(other => other.tube.urgency == tube.urgency)
+  }
 
   if @entries.size >= max_queued { fail Refusal.queue_full }
-  @entries.push(Entry { tube, arrived: now })
+  spec ahead = @entries.count(other => other.tube.urgency == tube.urgency)
+  entry = Entry { tube, arrived: now, found_ahead: proof_only(ahead) }
+  proof joins_at_the_back(@entries, entry)
+  @entries.push(entry)
 }
 
 pub fn Queue.remove(edit self, id: Str) {
@@ -89,6 +119,7 @@ pub fn Queue.remove(edit self, id: Str) {
 
   // The count is that tube's own, so the next one mustn't inherit it.
   if @oldest_routine() is some(oldest) and oldest.tube.id == id { @passes = 0 }
+  proof all_move_up(@entries, entry => entry.tube.id != id)
   @entries.retain(entry => entry.tube.id != id)
 }
 
@@ -141,6 +172,8 @@ pub fn Queue.take_load(edit self, now: Size) -> Load? {
   line = @line_behind(lead.tube)
   load = planner.plan(line)
   prove every i in 0..load.seats.size { load.seats[i].tube == line[i] }
+  prove load.has(lead.tube.id)
+  proof run_keeps_schedule(self, load, now)
   next_routine = @oldest_overdue_routine(now)
   prove next_routine is none or next_routine == @oldest_routine()
   prove if next_routine is none { @passes == 0 }
