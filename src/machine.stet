@@ -7,6 +7,7 @@ import ./batching { Queue }
 import ./cycle { Cycle, Unloaded }
 import ./loads { Bucket, Seat }
 import ./refusal { Refusal }
+import ./rotor { Rotor }
 import ./tubes { Seconds, Tube }
 
 const max_tubes = 10_000
@@ -60,6 +61,22 @@ pub type Machine {
       if @output.has(id) { @output.get(id) == old @output.get(id) }
     }
   }
+
+  // The rotor goes by the machine's clock. Nothing stops it faster than its brake can, and it
+  // counts no time but a second that began and ended at the speed of the load that's still in it.
+  claim every method {
+    @now - old @now <= 1 and has_moved_for(@now - old @now, old @cycle.rotor, @cycle.rotor)
+  }
+
+spec fn has_moved_for(seconds: Int, before: Rotor, after: Rotor) -> Bool {
+  is_at_speed = after.load is some(load) and before.speed == after.speed == load.recipe.rpm
+  -250 * seconds <= after.speed - before.speed <= 200 * seconds
+    and if after.load == before.load {
+      0 <= after.seconds_at_speed - before.seconds_at_speed <= if is_at_speed { seconds } else { 0 }
+    } else {
+      after.seconds_at_speed == 0 and before.speed == 0
+    }
+}
 
 fn Machine.visit_tables(edit self, edit visitor: Visitor) { @output.visit(edit visitor) }
 
@@ -184,6 +201,8 @@ pub fn Machine.release_lid(edit self) { @cycle.release_lid() }
 
 // Lets one second pass.
 pub fn Machine.tick(edit self) {
+  claim @now == old @now + 1
+
   // No tube is lost on its way through the machine, and none appears.
   claim every id: Text { @has(id) == (old self).has(id) }
 
