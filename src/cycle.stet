@@ -23,6 +23,27 @@ pub type Cycle {
   claim if @phase is :spinning | :braking { @rotor.lid is :closed }
   claim if @is_lid_held { @rotor.lid is :open }
 
+  // Only a sag can put off the end of a run.
+  claim every method except [begin, sag] { @most_seconds_left() <= old @most_seconds_left() }
+
+// The longest that the run can still take, if nobody holds the lid or cuts the power again.
+pub spec fn Cycle.most_seconds_left(self) -> Int {
+  claim result >= 0 and (result == 0) == (@phase is :idle)
+
+  load = @rotor.load else return 0
+  arm = max(@arm_seconds_left, 1)
+  ramp = max(load.recipe.rpm - @rotor.speed + 199, 0) / 200 + 2 * @sag_seconds_left
+  spin = ramp + max(load.recipe.seconds - @rotor.seconds_at_speed, 1)
+  unload = 2 * (load.seats.size + load.dummies.size)
+  match @phase {
+    :idle => 0
+    :loading => arm + spin + load.recipe.rpm / 250 + 1 + unload
+    :spinning => spin + load.recipe.rpm / 250 + 1 + unload
+    :braking => @rotor.speed / 250 + 1 + unload
+    :unloading => arm
+  }
+}
+
 pub fn Cycle.new() -> Cycle { Cycle {} }
 
 pub fn Cycle.has(self, id: Str) -> Bool { @rotor.load is some(load) and load.has(id) }
@@ -87,6 +108,11 @@ pub fn Cycle.tick(edit self) -> Unloaded? {
     none => @rotor.load == old @rotor.load
   }
 
+  // Every second brings the run nearer to its end.
+  claim if old @phase is not :idle and not @is_lid_held {
+    @most_seconds_left() < old @most_seconds_left()
+  }
+
   // Time alone never ends a spin early.
   claim if old @phase is :spinning and @phase is not :spinning { @rotor.has_completed_spin() }
 
@@ -113,7 +139,7 @@ pub fn Cycle.tick(edit self) -> Unloaded? {
 }
 
 fn Cycle.start_unloading(edit self) {
-  proved require @phase is not :idle and @rotor.speed == 0
+  proved require @phase is :loading | :braking and @rotor.speed == 0
 
   @rotor.open_lid()
   @phase = :unloading

@@ -56,7 +56,7 @@ pub type Machine {
   }
 
   // Only the passing of time brings a tube out, and `tick` says what it comes out with.
-  claim every method except [tick] {
+  claim every method except [tick, advance_run] {
     every id: Text {
       if @output.has(id) { @output.get(id) == old @output.get(id) }
     }
@@ -216,14 +216,38 @@ pub fn Machine.tick(edit self) {
     }
   }
 
+  // A run in progress gets nearer to its end, unless it has made way for the next.
+  claim if old @cycle.phase is not :idle and not @cycle.is_lid_held and @run == old @run {
+    @cycle.most_seconds_left() < old @cycle.most_seconds_left()
+  }
+
   // The machine doesn't stand ready and idle while a tube has waited its time.
   claim every entry in @queue.entries {
     spec patience = if entry.tube.urgency is :urgent { 15 } else { 300 }
     if @cycle.phase is :idle and not @cycle.is_lid_held { @now - entry.arrived < patience }
   }
 
+  @advance_run()
+  spec is_unloaded = @cycle.rotor.load is none
+  @begin_run_if_due()
+
+  // A load that has just come out can't be the next one too, since its tubes are in the rack.
+  prove if is_unloaded and old @cycle.rotor.load is some(load) {
+    @output.has(load.seats[0].tube.id) and @cycle.rotor.load != load
+  }
+}
+
+fn Machine.advance_run(edit self) {
+  claim every id: Text { @has(id) == (old self).has(id) }
+
   @now += 1
   if @cycle.tick() is some(unloaded) { shelve(edit @output, unloaded, @run) }
+}
+
+fn Machine.begin_run_if_due(edit self) {
+  claim every id: Text { @has(id) == (old self).has(id) }
+  claim identical(@output, old @output) and @now == old @now
+
   if @cycle.can_begin() and @queue.take_load(@now) is some(load) {
     @cycle.begin(load)
     @run += 1
