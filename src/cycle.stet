@@ -23,6 +23,9 @@ pub type Cycle {
   claim if @phase is :spinning | :braking { @rotor.lid is :closed }
   claim if @is_lid_held { @rotor.lid is :open }
 
+  // The machine never holds the lid by itself, which would stop all its work.
+  claim every method except [hold_lid] { old @is_lid_held or not @is_lid_held }
+
   // Only a sag can put off the end of a run.
   claim every method except [begin, sag] { @most_seconds_left() <= old @most_seconds_left() }
 
@@ -65,6 +68,8 @@ pub fn Cycle.begin(edit self, load: Load) {
 // Ends the run early. Its tubes still have to be braked and unloaded.
 pub fn Cycle.abort(edit self) {
   claim @rotor.load == old @rotor.load
+  claim succeeds == (old @phase is :loading | :spinning)
+  claim if succeeds { @phase is :braking | :unloading } else { identical(self, old self) }
 
   match @phase {
     :loading => @start_unloading()
@@ -82,6 +87,8 @@ pub fn Cycle.sag(edit self, seconds: Seconds) {
 // Opens the lid and keeps it open. The arm finishes what it's doing, but no spin starts.
 pub fn Cycle.hold_lid(edit self) {
   claim @rotor.load == old @rotor.load
+  claim fails == (old @phase is :spinning | :braking)
+  claim if succeeds { @is_lid_held } else { identical(self, old self) }
 
   // It stays locked if a sag has stopped the rotor, since the power may come back at any moment.
   if @phase is :spinning | :braking { fail Refusal.lid_locked }
@@ -91,6 +98,8 @@ pub fn Cycle.hold_lid(edit self) {
 
 // If the arm is at work, the lid closes when it's done.
 pub fn Cycle.release_lid(edit self) {
+  claim not @is_lid_held
+
   @is_lid_held = false
   if @phase is :idle { @rotor.close_lid() }
 }

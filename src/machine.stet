@@ -55,6 +55,11 @@ pub type Machine {
     }
   }
 
+  // No queued tube has its wait started again.
+  claim every method except [add] {
+    every entry in @queue.entries { (old @queue.entries).has(entry) }
+  }
+
   // Only the passing of time brings a tube out, and `tick` says what it comes out with.
   claim every method except [tick, advance_run] {
     every id: Text {
@@ -160,6 +165,21 @@ pub fn Machine.tube_count(self) -> Int {
 // ## Changes
 
 pub fn Machine.add(edit self, tube: Tube) {
+  // A tube is only refused if its id is in use, or there's no room for it.
+  claim succeeds
+    == (not (old self).has(tube.id)
+      and old @queue.entries.size < 1_000
+      and old @tube_count() < 10_000)
+  claim if fails { identical(self, old self) }
+
+  // Its wait begins now, at the back of the queue.
+  claim if succeeds {
+    @queue.entries.last() is some(entry)
+      and @queue.entries == old @queue.entries + [entry]
+      and entry.tube == tube
+      and entry.arrived == @now
+  }
+
   claim if succeeds {
     every id: Text { @has(id) == (id == tube.id or (old self).has(id)) }
   }
@@ -177,6 +197,7 @@ pub fn Machine.add(edit self, tube: Tube) {
 // Hands a tube back, from the queue or the output rack, and returns its last report.
 pub fn Machine.hand_back(edit self, id: Str) -> Report {
   claim succeeds == ((old self).has(id) and not old @cycle.has(id))
+  claim if succeeds { result == (old self).report(id) } else { identical(self, old self) }
   claim if succeeds {
     every other: Text { @has(other) == (other != id and (old self).has(other)) }
   }
