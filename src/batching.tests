@@ -1,5 +1,6 @@
+import random
 import ./samples { plasma, serum }
-import ./tubes { Urgency }
+import ./tubes { Rpm, Urgency }
 
 fn Queue.present(edit self, id: Str, recipe: Recipe, urgency: Urgency, now: Size = 0) {
   @add(Tube { id, weight: 12.0, recipe, urgency }, now)
@@ -110,4 +111,51 @@ test "the queue holds a thousand tubes" {
   var queue = Queue()
   for i in 0..1_000 { queue.present("t{i}", serum, :routine) }
   expect queue.present("more", serum, :urgent) fails :queue_full
+}
+
+// ## A plain model of README.md's rules, in which each tube counts its own passes
+
+data ModelTube { id: Text, rpm: Int, is_urgent: Bool, due_at: Int, passes: Int = 0 }
+
+// Every tube weighs the same, so any sixteen can be balanced.
+fn model_next_ids(edit waiting: List<ModelTube>, now: Int) -> Text {
+  routine = waiting.filter(tube => not tube.is_urgent)
+  urgent = waiting.filter(tube => tube.is_urgent)
+  overdue = routine.filter(tube => now >= tube.due_at)
+  full = waiting.filter(tube => waiting.count(other => other.rpm == tube.rpm) >= 16)
+  if full.is_empty() and waiting.all(tube => now < tube.due_at) { return "" }
+
+  lead = (overdue.filter(tube => tube.passes == 2) + urgent + overdue + full)[0]
+  behind = (urgent + routine).filter(tube => tube.rpm == lead.rpm and tube.id != lead.id)
+  ids = [lead.id] + behind.first_items(15).map(tube => tube.id)
+  waiting.retain(tube => not ids.has(tube.id))
+  for edit tube in waiting {
+    if overdue.first()?.id == tube.id { tube.passes += 1 }
+  }
+
+  ids.join(" ")
+}
+
+test "who leads and joins each run agrees with a plain model" (seed: u64) {
+  var rng = random.new(seed), queue = Queue(), model = List<ModelTube>(), now: Size = 0
+  for step in 0..200 {
+    match rng.below(10) {
+      0..=3 => {
+        recipe = Recipe { rpm: Rpm(100 + rng.below(6)), seconds: 1 }
+        is_urgent = rng.below(3) > 0
+        for i in 0..[1, 1, 1, 2, 15][rng.below(5)] {
+          id = "t{step}-{i}"
+          queue.present(id, recipe, if is_urgent { :urgent } else { :routine }, now)
+          due_at = now + if is_urgent { 15 } else { 300 }
+          model.push(ModelTube { id, rpm: recipe.rpm, is_urgent, due_at })
+        }
+      }
+      4 => if not model.is_empty() {
+        // It's often the oldest, since that's the one that may be owed a run.
+        queue.remove(model.remove(if rng.below(2) == 0 { 0 } else { rng.below(model.size) }).id)
+      }
+      5 | 6 => now += [1, 14, 15, 299, 300][rng.below(5)]
+      else => expect queue.next_ids(now) == model_next_ids(edit model, now)
+    }
+  }
 }

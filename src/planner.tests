@@ -121,3 +121,28 @@ test "sixteen tubes that can be balanced all go in, in whatever order they come"
     expect plan_for(weights).seats.size == 16
   }
 }
+
+// The weights for two full, opposing buckets that balance, after the dummies have been left out.
+fn crowded_pair(edit rng: random.Rng, dummy_count: Size) -> List<TubeWeight> {
+  loop {
+    var tenths = random_weights(edit rng, 8).map(weight => weight.units)
+    for i in 0..dummy_count { tenths[i] = 60 + 20 * rng.below(8) }
+    tubes = tenths[dummy_count..].map(units => TubeWeight(Grams.units(units)))
+    rng.shuffle(edit tenths)
+    if (tenths[..4].sum() - tenths[4..].sum()).abs() <= 10 { return tubes }
+  }
+}
+
+// Above twelve tubes the dummies compete for slots, and the model is too slow.
+test "tubes taken from a full, balanced rotor all go back in" (seed: u64) {
+  var rng = random.new(seed)
+  var weights = crowded_pair(edit rng, rng.below(3)) + crowded_pair(edit rng, rng.below(3))
+  rng.shuffle(edit weights)
+  expect plan_for(weights).seats.size == weights.size
+}
+
+// A panic in the planner would end the server.
+test "a long line gets a load of twelve tubes or more, and never a panic" (seed: u64) {
+  var rng = random.new(seed)
+  expect plan_for(random_weights(edit rng, 13 + rng.below(5))).seats.size >= 12
+}
