@@ -8,6 +8,8 @@ SPEC.md is a short brief. These are the choices that its owner is likeliest to w
 - **Is an interrupted tube spun again?** Not by the machine. The caller decides, and a new spin
   starts from zero.
 - **Must tubes outlive a restart?** No. They are made up, so each start is an empty machine.
+- **How many callers may connect?** As many as the process's limit on open files allows, with no
+  fixed number. README.md has the figures.
 
 ## Rules that must always hold
 1. The rotor never turns with opposing buckets outside the weight tolerance.
@@ -27,4 +29,3 @@ SPEC.md is a short brief. These are the choices that its owner is likeliest to w
 - `ABORT` doesn't pause the machine, which goes on to the next batch.
 - Once a finished tube is taken, its id can be used again.
 - A shutdown answers each `WAIT` with the tube's report as it stands.
-- A connection that's silent for three real hours is closed.

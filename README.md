@@ -60,6 +60,13 @@ and seconds are 1 to 7,200. Anything else gets `bad_id`, `bad_weight`, `bad_rpm`
 `bad_urgency` or `bad_arguments`. The connection is closed after `unknown_command`, `line_too_long`
 and `server_full`.
 
+The number of callers that may be connected at once is a little under half of the process's hard
+limit on open files (`ulimit -Hn`): 448 for a limit of 1,024, and 1,984 for 4,096. It's lower if
+memory is short. One more gets `ERR server_full`, unless it can take the place of a caller that has
+never sent anything, which gets that reply instead. A caller that hangs up during a `WAIT` can keep
+its place until the wait ends. A connection is closed with no reply once it's been silent for three
+real hours, or has taken 30 real seconds over one line.
+
 A tube is `waiting` until the arm has unloaded it. Once it's in a run, its report also has the run,
 the bucket, and its seconds at full speed out of those that it needs. The queue holds 1,000 tubes,
 and the whole machine 10,000, so `TAKE` the finished ones.

@@ -227,6 +227,56 @@ test "a line that's too long closes the connection" with scenarios {
   })
 }
 
+test "a connection is closed once it's been silent for three hours" with scenarios {
+  with_server(() => {
+    expect ask("ADD a 12 200 5 routine") == "OK"
+    expect send("other", "CLOSE\n") == "OK\n"
+    wait(3h - 10s)
+    expect not write_bytes("lab", "", 1s).is_closed()
+    expect send("other", "CLOSE\n") == "OK\n"
+
+    wait(10s)
+    goodbye = write_bytes("lab", "", 1s)
+    expect goodbye.is_closed() and goodbye.bytes().is_empty()
+
+    // The caller that spoke keeps its connection, and the other's tube is still there.
+    expect not write_bytes("other", "", 1s).is_closed()
+    expect send("other", "TUBE a\n") == "OK a spun run=1 bucket=A at_speed=5/5\n"
+  })
+}
+
+test "a line that isn't finished in thirty seconds is dropped, with its connection" with scenarios {
+  with_server(() => {
+    expect send("slow", "ADD a 12 200 5") == ""
+    wait(26s)
+    expect not write_bytes("slow", " routine", 1s).is_closed()
+    wait(3s)
+    goodbye = write_bytes("slow", "", 1s)
+    expect goodbye.is_closed() and goodbye.bytes().is_empty()
+    expect ask("TUBE a") == "ERR no_such_tube"
+  })
+}
+
+test "a caller that hangs up partway through a line has nothing done" with scenarios {
+  with_server(() => {
+    expect send("gone", "ADD a 12 200 5 routine") == ""
+    scenarios.close("gone")
+    wait(1s)
+    expect ask("TUBE a") == "ERR no_such_tube"
+  })
+}
+
+test "a held lid outlasts its caller, and any other can close it" with scenarios {
+  with_server(() => {
+    expect send("gone", "OPEN\n") == "OK\n"
+    scenarios.close("gone")
+    wait(1s)
+    expect ask("STATUS").contains(" lid=held ")
+    expect ask("CLOSE") == "OK"
+    expect ask("STATUS").contains(" lid=closed ")
+  })
+}
+
 test "of callers that present the same tube at once, just one succeeds" with scenarios {
   with_server(() => {
     replies = simulate(

@@ -1,0 +1,58 @@
+// Fills the built server with callers. How many fit depends on the process's limit on open files,
+// which a simulated network doesn't have.
+import exec
+import net
+import settings
+import tasks
+import server/listener
+
+const open_file_limit = 1_024
+const max_callers = 448  // README.md gives this figure.
+
+fn main() {
+  program = Env.get("PROGRAM") else panic("PROGRAM isn't set")
+  port = settings.port("PORT") else panic("PORT isn't set")
+  launch = "ulimit -n {open_file_limit} && exec \"$0\" --listen 127.0.0.1:{port}"
+  command = exec.any_program("/bin/sh", ["-c", launch, copy Str(program)])
+  :started(server) = exec.start(command, exec.Start { output: :pipe, error: :inherit })
+    else panic("the server didn't start")
+  if Exec.stream(server, :output)?.next() is none { panic("the server didn't start") }
+
+  var callers = List<net.Conn>()
+  for i in 0..max_callers {
+    callers.push(net.connect("127.0.0.1", port))
+    demand(callers[i], "ADD t{i} 12 3000 600 routine", "OK")
+  }
+
+  // One more is turned away, and its request isn't carried out.
+  extra = net.connect("127.0.0.1", port)
+  _ = Net.write(extra, "ADD extra 12 3000 600 routine\n")
+  demand_turned_away(extra)
+  for caller in callers { demand(caller, "TUBE extra", "ERR no_such_tube") }
+
+  // A caller that leaves makes room. One that takes its place and never speaks has to give it up.
+  _ = callers.pop()
+  _ = tasks.sleep(1s)
+  silent = net.connect("127.0.0.1", port)
+  _ = tasks.sleep(6s)
+  newcomer = net.connect("127.0.0.1", port)
+  demand(newcomer, "ADD extra 12 3000 600 routine", "OK")
+  demand_turned_away(silent)
+  for caller in callers { demand(caller, "TUBE extra", "OK extra waiting") }
+
+  if exec.stop(server, :term, 10s) is not :exited(0) { panic("the server didn't stop cleanly") }
+}
+
+fn demand(socket: net.Conn, request: Str, expected: Str) {
+  var connection = listener.wrap_outgoing(socket.id(), 30s)
+  connection.send("{request}\n")
+  reply = connection.read_line(256).utf8_lossy()
+  if reply != expected { panic("{request} got {reply}, and not {expected}") }
+}
+
+fn demand_turned_away(socket: net.Conn) {
+  var connection = listener.wrap_outgoing(socket.id(), 30s)
+  if connection.read_line(256) != "ERR server_full" { panic("a caller wasn't turned away") }
+  _ = connection.read_line(256) catch :closed { return }
+  panic("the connection stayed open after server_full")
+}
