@@ -34,10 +34,7 @@ proof fn joins_at_the_back(entries: [Entry], entry: Entry) {
     count_ahead(entries + [entry], other) == count_ahead(entries, other)
   }
 
-  if entries.size > 0 {
-    prove (entries + [entry])[1..] == entries[1..] + [entry]
-    joins_at_the_back(entries[1..], entry)
-  }
+  if entries.size > 0 { joins_at_the_back(entries[1..], entry) }
 }
 
 // An entry that stays never falls back, and it gains a place if the oldest of its urgency leaves.
