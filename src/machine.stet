@@ -67,6 +67,9 @@ pub type Machine {
     }
   }
 
+  // No request moves the clock.
+  claim every method except [tick, advance_run] { @now == old @now }
+
   // The rotor goes by the machine's clock. Nothing stops it faster than its brake can, and it
   // counts no time but a second that began and ended at the speed of the load that's still in it.
   claim every method {
