@@ -16,7 +16,7 @@ SPEC.md is a short brief. These are the choices that its owner is likeliest to w
 2. The lid is never open while the rotor turns.
 3. Tubes with different recipes never share a run.
 4. A tube is called spun only if it had its recipe's whole time at full speed.
-5. No tube is lost, or in two places at once.
+5. No tube is lost, altered, or in two places at once.
 6. An urgent tube doesn't wait for a batch to fill, and urgent tubes can't keep a routine one
    waiting for ever.
 

@@ -87,22 +87,43 @@ and the whole machine 10,000, so `TAKE` the finished ones.
 
 ## What's proved, and what's tested
 These are proved of the machine's state, whatever callers do:
-- The lid is closed whenever the rotor turns.
-- The rotor only turns with opposing buckets within 1.0 g, and with tubes of one recipe. The planner
-  that proposes a layout isn't proved. Its layout is checked for every run, and it's proved that no
-  load gets round that check.
-- A second counts toward a spin only if it began and ended at the recipe's speed. A tube is `spun`
-  exactly when it has come out with its whole time counted.
-- A tube that was accepted stays in the machine until it's taken, and is in just one of the queue,
-  the rotor and the output rack.
-- Unless the lid is held, no second ends with the machine idle and a tube past its 15 s or 300 s.
+- **The lid** is closed whenever the rotor turns, and the rotor never stops faster than its brake
+  can stop it.
+- **Balance and recipes.** The rotor only turns with opposing buckets within 1.0 g, and with tubes
+  of one recipe. A tube keeps the weight, recipe and urgency that it was presented with, in the
+  queue, the rotor and the output rack, so those are the figures that count.
+- **Time at speed.** A second counts toward a spin once at most, and only if it began and ended at
+  the recipe's speed. A tube is `spun` exactly when it has come out with its whole time counted.
+- **No tube is lost.** One that was accepted stays in the machine until it's taken. It's in just one
+  of the queue, the rotor and the rack, and never in two slots.
+- **A tube is accepted** unless its id is in use, or the queue or the machine is full. Counting the
+  machine's 10,000 is only tested.
+- **No tube waits for ever,** unless callers keep holding the lid or cutting the power:
+  - Unless the lid is held, no second ends with the machine idle and a tube past its 15 s or 300 s.
+  - Every run comes to an end.
+  - If an urgent tube finds n urgent ones in the queue, at most 1.5n + 1 runs begin without it.
+  - If a routine tube finds n routine ones, at most 3n + 2 runs begin without it after its 300 s.
+  - The oldest urgent tube only misses a run for a routine tube that two runs really left behind.
 
-The rest is only tested: that the planner always finds a load (any twelve tubes fit), that it takes
-the most tubes and the fewest dummies, who leads and joins a run, that runs come to an end, the
-timings, and the reading of requests and wording of replies. The tests include random days under an
-observer that keeps its own books, callers that race, and the built server filled to its limits.
+**Checked at run time.** The planner that proposes a layout isn't proved. Its layout is checked for
+every run, and it's proved that no load gets round that check. If the check failed, or the planner
+found no layout, the server would stop with a panic.
+
+**Only tested.** The proofs start from a request that's been read, end at a tube's report before
+it's worded, and go by the machine's own clock. So these are left to tests:
+- reading requests, wording replies, gathering `LIST`, and waking a `WAIT`
+- keeping the machine's clock in step with the real one, and the exact length of each phase
+- that the planner always finds a load (any twelve tubes fit), with the most tubes and the fewest
+  dummies
+- that a full batch starts at once, and the order in which tubes join a run
+- that a tube is only `interrupted` after an `ABORT`
+- the limit on callers, and the closing of silent connections
+
+The tests include random days under an observer that keeps its own books, plain models of the queue
+and the planner, callers that race, and the built server filled with tubes and with callers.
 
 ## The files
 In src/, loads.stet and rotor.stet hold the safety rules. planner.stet balances a batch,
 batching.stet chooses it, and cycle.stet runs it. machine.stet joins those, and pace.stet drives its
 clock. requests.stet, replies.stet and talk.stet are the protocol.
+src/proofs/batching.stet has the lemmas behind the limits on waiting.
