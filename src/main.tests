@@ -219,6 +219,16 @@ test "a bad argument keeps the connection, and a line that's no command closes i
   })
 }
 
+test "an argument that isn't UTF-8 is just a bad argument" with scenarios {
+  with_server(() => {
+    e_acute_in_latin_1: List<u8> = [0xe9]
+    request = concat(["ADD caf", e_acute_in_latin_1, " 12 3000 600 routine\nLIST\n"])
+    reply = write_bytes("lab", request, 1s)
+    expect reply.bytes().utf8_lossy() == "ERR bad_id\nOK 0\n"
+    expect not reply.is_closed()
+  })
+}
+
 test "a line that's too long closes the connection" with scenarios {
   with_server(() => {
     reply = write_bytes("lab", "TUBE {"a".repeat(300)}\n", 1s)
