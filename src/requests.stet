@@ -16,7 +16,8 @@ pub type Request =
   | close
 
 pub fn parse(line: [u8]) -> Request {
-  text = line.utf8() else fail Refusal.unknown_command
+  // A byte that isn't UTF-8 spoils just the word that it's in.
+  text = line.utf8_lossy()
   match text.words().list() {
     ["ADD", id, grams, rpm, seconds, urgency] => :add(Tube {
       id: parse_id(id),
