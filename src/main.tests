@@ -190,6 +190,16 @@ test "a wait also ends when its time is up, or the tube is gone" with scenarios 
   })
 }
 
+test "a wait doesn't pass to the next tube with the same id" with scenarios {
+  with_server(() => {
+    expect ask("ADD a 12 3000 600 routine") == "OK"
+    expect send("other", "WAIT a 60\n") == ""
+    expect ask("TAKE a\nADD a 9 200 5 urgent") == "OK a waiting\nOK"
+    wait(40s)
+    expect send("other", "") == "ERR no_such_tube\n"
+  })
+}
+
 test "a shutdown answers a caller that's waiting" with scenarios {
   with_server(() => {
     expect send("a", "ADD a 12 200 5 routine\nWAIT a 600\n") == "OK\n"
