@@ -1,5 +1,6 @@
 // These tests run the real main on a simulated network and clock, so a wait takes no time and a
 // race can be repeated.
+import random
 import tasks
 import server/scenarios { checkpoint, send_sigterm, wait, write_bytes }
 
@@ -197,6 +198,50 @@ test "a wait doesn't pass to the next tube with the same id" with scenarios {
     expect ask("TAKE a\nADD a 9 200 5 urgent") == "OK a waiting\nOK"
     wait(40s)
     expect send("other", "") == "ERR no_such_tube\n"
+  })
+}
+
+// Each tube asks for a time of its own, so a report shows which one it's about.
+data Waiter { connection: Text, id: Text, seconds: Int }
+
+test "however ids are reused, a wait tells what became of its own tube" (seed: u64) with scenarios {
+  with_server(() => {
+    var rng = random.new(seed), seconds_by_id = Map<Text, Int>(), waiters = List<Waiter>()
+    var presented = 0
+    expect ask("OPEN") == "OK"
+    for round in 0..6 {
+      // These go in one write, so that no waiter has a turn between them.
+      var requests = List<Text>()
+      for _ in 0..=rng.below(4) {
+        id = "t{rng.below(2)}"
+        if seconds_by_id.swap_remove(id) is not none {
+          requests.push("TAKE {id}")
+        } else {
+          presented += 1
+          seconds_by_id[id] = presented
+          requests.push("ADD {id} 12 200 {presented} urgent")
+        }
+      }
+
+      expect not ask(requests.join("\n")).contains("ERR")
+      for waiter in waiters {
+        is_taken = seconds_by_id.get(waiter.id) != waiter.seconds
+        expect send(waiter.connection, "") == if is_taken { "ERR no_such_tube\n" } else { "" }
+      }
+
+      waiters.retain(waiter => seconds_by_id.get(waiter.id) == waiter.seconds)
+      for id, seconds in seconds_by_id {
+        connection = "{id}-{round}"
+        expect send(connection, "WAIT {id} 600\n") == ""
+        waiters.push(Waiter { connection, id, seconds })
+      }
+    }
+
+    expect ask("CLOSE") == "OK"
+    wait(90s)
+    for waiter in waiters {
+      expect send(waiter.connection, "").ends_with("={waiter.seconds}/{waiter.seconds}\n")
+    }
   })
 }
 
