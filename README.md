@@ -67,6 +67,9 @@ never sent anything, which gets that reply instead. A caller that hangs up durin
 its place until the wait ends. A connection is closed with no reply once it's been silent for three
 real hours, or has taken 30 real seconds over one line.
 
+A `WAIT` is for the tube that has the id when the wait begins. If that tube is taken, the reply is
+`ERR no_such_tube`, even if another has the id by then.
+
 A tube is `waiting` until the arm has unloaded it. Once it's in a run, its report also has the run,
 the bucket, and its seconds at full speed out of those that it needs. The queue holds 1,000 tubes,
 and the whole machine 10,000, so `TAKE` the finished ones.

@@ -20,12 +20,17 @@ pub const tubes_left = tasks.Notify.new()
 // A tube's part in a run.
 pub data Spin { tube: Tube, run: Size, bucket: Bucket, seconds_at_speed: Size }
 
+// Stands for one tube, even once it has been taken and another has its id.
+pub data Ticket { id: Text, serial: Size }
+
 pub type Machine {
   pub readonly now: Size = 0,  // Seconds on the machine's own clock.
   pub readonly queue: Queue = Queue(),
   pub readonly cycle: Cycle = Cycle(),
   pub readonly run: Size = 0,  // The number of the latest run. The first is 1.
   pub readonly output: Table<Text, Spin> = Table(),
+  presented: Size = 0,                   // How many tubes have been accepted.
+  serials: Table<Text, Size> = Table(),  // For each tube, how many were accepted before it.
 }
   // The queue goes by the machine's clock, and its record of runs has every one.
   claim @queue.is_no_later_than(@now) and @queue.run_count() == @run
@@ -52,6 +57,20 @@ pub type Machine {
     every id: Text {
       (not (old self).has(id) or @has(id))
         and (not old @output.has(id) or @output.get(id) == old @output.get(id))
+    }
+  }
+
+  // Every tube has a ticket, which lasts as long as the tube is here and never passes to another.
+  claim every id: Text { @serials.has(id) == @has(id) }
+  claim every id: Text {
+    if @serials.get(id) is some(serial) { serial < @presented }
+  }
+
+  claim every method {
+    @presented >= old @presented and every id: Text {
+      if @serials.get(id) is some(serial) {
+        if (old self).has(id) { old @serials.get(id) == serial } else { serial >= old @presented }
+      }
     }
   }
 
@@ -86,7 +105,10 @@ spec fn has_moved_for(seconds: Int, before: Rotor, after: Rotor) -> Bool {
     }
 }
 
-fn Machine.visit_tables(edit self, edit visitor: Visitor) { @output.visit(edit visitor) }
+fn Machine.visit_tables(edit self, edit visitor: Visitor) {
+  @output.visit(edit visitor)
+  @serials.visit(edit visitor)
+}
 
 pub fn new() -> SharedState<Machine> { shared_state.new(Machine {}, Machine.visit_tables) }
 
@@ -135,6 +157,13 @@ pub fn Machine.report(self, id: Str) -> Report? {
 
   load = try @cycle.rotor.load
   :in_rotor(@spin_so_far(try load.seat_of(id)))
+}
+
+pub fn Machine.ticket_for(self, id: Str) -> Ticket? { Ticket { id, serial: try @serials.get(id) } }
+
+// Returns none once the ticket's tube has been taken.
+pub fn Machine.report_by(self, ticket: Ticket) -> Report? {
+  if @ticket_for(ticket.id) == ticket { @report(ticket.id) } else { none }
 }
 
 fn Machine.has(self, id: Str) -> Bool { @queue.has(id) or @cycle.has(id) or @output.has(id) }
@@ -195,6 +224,8 @@ pub fn Machine.add(edit self, tube: Tube) {
   if @has(tube.id) { fail Refusal.duplicate_id }
   if @tube_count() >= max_tubes { fail Refusal.machine_full }
   @queue.add(tube, @now)
+  @serials.put(tube.id, @presented)
+  @presented += 1
 }
 
 // Hands a tube back, from the queue or the output rack, and returns its last report.
@@ -212,6 +243,7 @@ pub fn Machine.hand_back(edit self, id: Str) -> Report {
     :finished(_) => @output.remove(id)
   }
 
+  @serials.remove(id)
   report
 }
 

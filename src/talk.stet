@@ -2,7 +2,7 @@
 import net
 import shared_state
 import server/listener
-import ./machine { Centrifuge, Machine }
+import ./machine { Centrifuge, Machine, Report, Ticket }
 import ./refusal { Refusal }
 import ./replies
 import ./requests { Request }
@@ -34,10 +34,12 @@ pub fn handle_connection(edit connection: listener.Connection) {
 fn respond(edit connection: listener.Connection, request: Request) -> Text {
   match request {
     :add(tube) => change(state => state.add(tube))
-    :tube(id) => report_on(id)
+    :tube(id) => reply_with(shared_state.read(Centrifuge, state => state.report(id)))
     :wait(id, seconds) => {
-      wait_for_tube(edit connection, id, Duration.from_seconds(seconds))
-      report_on(id)
+      ticket =
+        shared_state.read(Centrifuge, state => state.ticket_for(id)) else fail Refusal.no_such_tube
+      wait_for_tube(edit connection, ticket, Duration.from_seconds(seconds))
+      reply_with(report_by(ticket))
     }
     :hand_back(id) => {
       report = shared_state.change(Centrifuge, (state, tx) => {
@@ -66,14 +68,18 @@ fn change(make_edit: pure fn(edit Machine) fails Refusal) -> Text {
   "OK"
 }
 
-fn report_on(id: Str) -> Text {
-  report = shared_state.read(Centrifuge, state => state.report(id)) else fail Refusal.no_such_tube
+fn reply_with(found: Report?) -> Text {
+  report = found else fail Refusal.no_such_tube
   "OK {replies.describe_tube(report)}"
+}
+
+fn report_by(ticket: Ticket) -> Report? {
+  shared_state.read(Centrifuge, state => state.report_by(ticket))
 }
 
 // Returns once the tube isn't waiting, the time is up or the server is shutting down. A caller that
 // has closed its sending side may still be reading, so that doesn't end the wait.
-fn wait_for_tube(edit connection: listener.Connection, id: Str, limit: Duration) {
+fn wait_for_tube(edit connection: listener.Connection, ticket: Ticket, limit: Duration) {
   deadline = Clock.monotonic() + limit
   connection.flush()
   while Clock.monotonic() < deadline and not listener.is_draining() {
@@ -81,7 +87,7 @@ fn wait_for_tube(edit connection: listener.Connection, id: Str, limit: Duration)
     outcome = connection.wait_for(
       machine.tubes_left,
       min(deadline - Clock.monotonic(), 1s),
-      () => shared_state.read(Centrifuge, state => state.report(id)?.status() != :waiting),
+      () => report_by(ticket)?.status() != :waiting,
     )
     if outcome is :condition_met { return }
   }
