@@ -18,6 +18,14 @@ fn main() {
     else panic("the server didn't start")
   if Exec.stream(server, :output)?.next() is none { panic("the server didn't start") }
 
+  // Callers that gave up on a long wait leave their places to the ones below.
+  for i in 0..max_callers {
+    quitter = net.connect("127.0.0.1", port)
+    if i == 0 { demand(quitter, "ADD slow 12 100 7200 routine", "OK") }
+    _ = Net.write(quitter, "WAIT slow 7200\n")
+  }
+
+  _ = tasks.sleep(1s)
   var callers = List<net.Conn>()
   for i in 0..max_callers {
     callers.push(net.connect("127.0.0.1", port))
