@@ -9,6 +9,17 @@ import server/listener
 const open_file_limit = 1_024
 const max_callers = 448  // README.md gives this figure.
 
+// What a caller sends just before it hangs up.
+const farewells: List<Text> = [
+  "",
+  "TUBE sl",
+  "LIST\n",
+  "SPIN\n",
+  "WAIT slow 7200\n",
+  "WAIT slow 7200\nTUBE sl",
+  "WAIT slow 1\nWAIT slow 7200\n",
+]
+
 fn main() {
   program = Env.get("PROGRAM") else panic("PROGRAM isn't set")
   port = settings.port("PORT") else panic("PORT isn't set")
@@ -18,19 +29,22 @@ fn main() {
     else panic("the server didn't start")
   if Exec.stream(server, :output)?.next() is none { panic("the server didn't start") }
 
-  // Callers that gave up on a long wait leave their places to the ones below.
-  for i in 0..max_callers {
-    quitter = net.connect("127.0.0.1", port)
-    if i == 0 { demand(quitter, "ADD slow 12 100 7200 routine", "OK") }
-    _ = Net.write(quitter, "WAIT slow 7200\n")
+  // The held lid keeps this tube in the queue, however long the script takes.
+  for request in ["OPEN", "ADD slow 12 100 5 routine"] {
+    demand(net.connect("127.0.0.1", port), request, "OK")
   }
 
-  _ = tasks.sleep(1s)
-  var callers = List<net.Conn>()
-  for i in 0..max_callers {
-    callers.push(net.connect("127.0.0.1", port))
-    demand(callers[i], "ADD t{i} 12 3000 600 routine", "OK")
+  // However a full house of callers leaves, there's room for as many again.
+  for last_words in farewells {
+    for is_reset in [false, true] {
+      for caller in take fill_server(port) {
+        _ = Net.write(caller, last_words)
+        if is_reset { Net.reset_on_close(caller) }
+      }
+    }
   }
+
+  var callers = fill_server(port)
 
   // One more is turned away, and its request isn't carried out.
   extra = net.connect("127.0.0.1", port)
@@ -49,6 +63,17 @@ fn main() {
   for caller in callers { demand(caller, "TUBE extra", "OK extra waiting") }
 
   if exec.stop(server, :term, 10s) is not :exited(0) { panic("the server didn't stop cleanly") }
+}
+
+fn fill_server(port: net.Port) -> List<net.Conn> {
+  _ = tasks.sleep(1500ms)  // The server needs a moment to see that the last callers have gone.
+  var callers = List<net.Conn>()
+  for i in 0..max_callers {
+    callers.push(net.connect("127.0.0.1", port))
+    demand(callers[i], "TUBE slow", "OK slow waiting")
+  }
+
+  callers
 }
 
 fn demand(socket: net.Conn, request: Str, expected: Str) {
