@@ -63,9 +63,12 @@ and `server_full`.
 The number of callers that may be connected at once is a little under half of the process's hard
 limit on open files (`ulimit -Hn`): 448 for a limit of 1,024, and 1,984 for 4,096. It's lower if
 memory is short. One more gets `ERR server_full`, unless it can take the place of a caller that has
-never sent anything, which gets that reply instead. A caller that hangs up during a `WAIT` can keep
-its place until the wait ends. A connection is closed with no reply once it's been silent for three
-real hours, or has taken 30 real seconds over one line.
+never sent anything, which gets that reply instead. A connection is closed with no reply once it's
+been silent for three real hours, or has taken 30 real seconds over one line.
+
+A caller may close its sending side and still hear the answer to a `WAIT`. But it looks the same as
+one that has hung up, so when more than three quarters of the places are in use, it gets
+`ERR server_full`, and its later lines aren't carried out.
 
 A `WAIT` is for the tube that has the id when the wait begins. If that tube is taken, the reply is
 `ERR no_such_tube`, even if another has the id by then.
@@ -128,5 +131,5 @@ and the planner, callers that race, and the built server filled with tubes and w
 ## The files
 In src/, loads.stet and rotor.stet hold the safety rules. planner.stet balances a batch,
 batching.stet chooses it, and cycle.stet runs it. machine.stet joins those, and pace.stet drives its
-clock. requests.stet, replies.stet and talk.stet are the protocol.
-src/proofs/batching.stet has the lemmas behind the limits on waiting.
+clock. requests.stet, replies.stet and talk.stet are the protocol, and places.stet counts the
+callers. src/proofs/batching.stet has the lemmas behind the limits on waiting.

@@ -14,8 +14,8 @@ const max_tubes = 10_000
 
 pub shared port Centrifuge = SharedState<Machine>
 
-// Woken when a tube may have stopped waiting, because it was unloaded or taken back.
-pub const tubes_left = tasks.Notify.new()
+// Woken when a tube is unloaded or taken back, and when the server becomes crowded.
+pub const waits_may_end = tasks.Notify.new()
 
 // A tube's part in a run.
 pub data Spin { tube: Tube, run: Size, bucket: Bucket, seconds_at_speed: Size }

@@ -7,6 +7,7 @@ import tasks
 import server/listener
 import ./machine { Centrifuge }
 import ./pace { TimeScale }
+import ./places { Places, Roster }
 import ./talk
 
 data Options is cli.Cli {
@@ -17,7 +18,7 @@ data Options is cli.Cli {
 // The exit code is 2 for a bad option, and 1 for any other failure.
 fn main() {
   Options { listen: address, time_scale } = cli.read<Options>("centrifuge")
-  with Centrifuge = machine.new() {
+  with Centrifuge = machine.new(), Places = Roster(talk.options.effective_max_connections()) {
     has_listened = listener.serve(
       address.host,
       address.port,

@@ -18,7 +18,7 @@ pub fn keep_time(scale: TimeScale) {
     shared_state.change(Centrifuge, (state, tx) => {
       finished = state.output.size()
       state.tick()
-      if state.output.size() > finished { tx.wake_all(machine.tubes_left) }
+      if state.output.size() > finished { tx.wake_all(machine.waits_may_end) }
     })
   }
 }

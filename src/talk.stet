@@ -3,6 +3,7 @@ import net
 import shared_state
 import server/listener
 import ./machine { Centrifuge, Machine, Report, Ticket }
+import ./places { Place, Places }
 import ./refusal { Refusal }
 import ./replies
 import ./requests { Request }
@@ -18,10 +19,11 @@ pub const options: listener.Options = listener.Options {
 }
 
 pub fn handle_connection(edit connection: listener.Connection) {
+  var place = Places.enter()
   loop {
     connection.mark_idle()  // A shutdown doesn't wait for a connection that is between requests.
     line = connection.read_line(max_line_size)
-    reply = respond(edit connection, requests.parse(line)) catch Refusal(refusal) {
+    reply = respond(edit connection, edit place, requests.parse(line)) catch Refusal(refusal) {
       // The caller may be speaking another protocol, so its later lines mustn't run as commands.
       if refusal is :unknown_command { return connection.send("ERR {refusal.name}\n") }
       "ERR {refusal.name}"
@@ -31,19 +33,19 @@ pub fn handle_connection(edit connection: listener.Connection) {
   }
 }
 
-fn respond(edit connection: listener.Connection, request: Request) -> Text {
+fn respond(edit connection: listener.Connection, edit place: Place, request: Request) -> Text {
   match request {
     :add(tube) => change(state => state.add(tube))
     :tube(id) => reply_with(shared_state.read(Centrifuge, state => state.report(id)))
     :wait(id, seconds) => {
       ticket =
         shared_state.read(Centrifuge, state => state.ticket_for(id)) else fail Refusal.no_such_tube
-      wait_for_tube(edit connection, ticket, Duration.from_seconds(seconds))
+      wait_for_tube(edit connection, edit place, ticket, Duration.from_seconds(seconds))
       reply_with(report_by(ticket))
     }
     :hand_back(id) => {
       report = shared_state.change(Centrifuge, (state, tx) => {
-        tx.wake_all(machine.tubes_left)
+        tx.wake_all(machine.waits_may_end)
         state.hand_back(id)
       })
 
@@ -78,20 +80,33 @@ fn report_by(ticket: Ticket) -> Report? {
 }
 
 // Returns once the tube isn't waiting, the time is up or the server is shutting down. A caller that
-// has closed its sending side may still be reading, so that doesn't end the wait.
-fn wait_for_tube(edit connection: listener.Connection, ticket: Ticket, limit: Duration) {
+// has closed its sending side may still be reading, so it only loses its place to a crowd.
+fn wait_for_tube(
+  edit connection: listener.Connection,
+  edit place: Place,
+  ticket: Ticket,
+  limit: Duration,
+) {
   deadline = Clock.monotonic() + limit
   connection.flush()
   while Clock.monotonic() < deadline and not listener.is_draining() {
     // A shutdown doesn't wake this wait, so it's made a second at a time.
     outcome = connection.wait_for(
-      machine.tubes_left,
+      machine.waits_may_end,
       min(deadline - Clock.monotonic(), 1s),
-      () => report_by(ticket)?.status() != :waiting,
+      () => has_stopped_waiting(ticket) or must_make_room(place),
     )
-    if outcome is :condition_met { return }
+
+    // This is only reported once, so it's kept for the connection's later waits too.
+    if outcome is :peer_closed { place.may_have_left = true }
+    if has_stopped_waiting(ticket) { return }
+    if must_make_room(place) { fail listener.EndReason.full }
   }
 }
+
+fn has_stopped_waiting(ticket: Ticket) -> Bool { report_by(ticket)?.status() != :waiting }
+
+fn must_make_room(place: Place) -> Bool { place.may_have_left and Places.is_crowded() }
 
 // The listener calls this whenever a connection ends, unless handle_connection returned normally.
 pub fn send_goodbye(socket: net.Conn, reason: listener.EndReason) {

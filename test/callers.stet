@@ -44,7 +44,18 @@ fn main() {
     }
   }
 
+  // Callers that have only closed their sending sides get their whole waits while there's room.
+  _ = tasks.sleep(1500ms)
+  _ = tasks.map_index(max_callers * 3 / 4, _ => {
+    asked = Clock.monotonic()
+    demand_reply(send_and_shut(port, "WAIT slow 2\n"), "OK slow waiting")
+    if Clock.monotonic() - asked < 2s { panic("a wait ended early") }
+  })
+
+  // In a crowd such a caller is turned away, and what it meant to do after the wait isn't done.
+  displaced = send_and_shut(port, "WAIT slow 7200\nTAKE slow\n")
   var callers = fill_server(port)
+  demand_turned_away(displaced)
 
   // One more is turned away, and its request isn't carried out.
   extra = net.connect("127.0.0.1", port)
@@ -74,6 +85,19 @@ fn fill_server(port: net.Port) -> List<net.Conn> {
   }
 
   callers
+}
+
+fn send_and_shut(port: net.Port, requests: Str) -> net.Conn {
+  socket = net.connect("127.0.0.1", port)
+  _ = Net.write(socket, requests)
+  Net.shutdown(socket)
+  socket
+}
+
+fn demand_reply(socket: net.Conn, expected: Str) {
+  var connection = listener.wrap_outgoing(socket.id(), 30s)
+  reply = connection.read_line(256).utf8_lossy()
+  if reply != expected { panic("a caller got {reply}, and not {expected}") }
 }
 
 fn demand(socket: net.Conn, request: Str, expected: Str) {

@@ -1,0 +1,32 @@
+// Counts the callers that are connected, so that those who may have left can make room for others.
+import ./machine
+
+pub shared port Places = Roster { enter, leave, is_crowded }
+
+// A connection has one of these for as long as it lasts.
+pub unique type Place {
+  number: Int,
+
+  // The caller has closed its sending side. It may have hung up, or may still be reading, and the
+  // server can't tell which until it replies.
+  pub may_have_left: Bool = false,
+} cleanup Places.leave(number)
+
+pub type Roster { crowded_above: Int, entered: Int = 0, present: Set<Int> = Set() }
+
+// The last quarter is for callers that arrive while room is being made.
+pub fn Roster.new(max_callers: Int) -> Roster {
+  Roster { crowded_above: max_callers - max_callers / 4 }
+}
+
+pub fn Roster.enter(edit self) -> Place {
+  was_crowded = @is_crowded()
+  @entered += 1
+  @present.add(@entered)
+  if @is_crowded() and not was_crowded { machine.waits_may_end.wake_all() }
+  Place { number: @entered }
+}
+
+pub fn Roster.leave(edit self, number: Int) { @present.swap_remove(number) }
+
+pub fn Roster.is_crowded(self) -> Bool { @present.size > @crowded_above }
