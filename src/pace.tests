@@ -1,0 +1,21 @@
+import sim
+
+with Centrifuge = machine.new()
+
+fn machine_time() -> Int { shared_state.read(Centrifuge, state => state.now) }
+
+// Work takes no time in a test, so this stands in for callers that keep the server busy.
+fn answer_callers_for(time: Duration) {
+  sim.block_core(time)
+  _ = tasks.sleep(0s)
+}
+
+test "the clock keeps up while callers take 10 ms at a time" {
+  tasks.cancel_when(
+    () => {
+      for _ in 0..100 { answer_callers_for(10ms) }
+      expect 980 <= machine_time() <= 1_000
+    },
+    () => keep_time(1_000),
+  )
+}
