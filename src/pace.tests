@@ -19,3 +19,26 @@ test "the clock keeps up while callers take 10 ms at a time" {
     () => keep_time(1_000),
   )
 }
+
+type BusyMs = Int where 0 <= it <= 2_000
+
+// The clock's timer may go off just after the callers' next turn has begun.
+test "the clock is never ahead, nor more than two turns behind" (
+  scale: TimeScale,
+  turns: [BusyMs],
+) {
+  started = Clock.monotonic()
+  var previous = 0
+  tasks.cancel_when(
+    () => {
+      for turn in turns {
+        answer_callers_for(turn * 1ms)
+        elapsed = Clock.monotonic() - started
+        settled = elapsed - (previous + turn + 1) * 1ms
+        expect (settled * scale).seconds() <= machine_time() <= (elapsed * scale).seconds()
+        previous = turn
+      }
+    },
+    () => keep_time(scale),
+  )
+}
