@@ -6,14 +6,21 @@ import ./machine { Centrifuge }
 // How many of the machine's seconds pass in a real one.
 pub type TimeScale = Int where 1 <= it <= 1_000
 
-// Runs until it's canceled. After a late wake it plays every second that it missed, and lets
-// callers in between them, since planning a load can take longer than a scaled second.
+// Planning a load can take longer than a scaled second, so catching up mustn't shut callers out.
+const max_turn = 20ms
+
+// Runs until it's canceled. After a late wake it plays the seconds that it missed together, since
+// waiting for busy callers after each one would only put it further behind.
 pub fn keep_time(scale: TimeScale) {
   started = Clock.monotonic()
+  var woke = started
   loop {
     now = shared_state.read(Centrifuge, state => state.now)
-    due = started + Duration.from_seconds(now + 1) / scale
-    if tasks.sleep(max(due - Clock.monotonic(), 0s)) is not :woke { return }
+    time_left = started + Duration.from_seconds(now + 1) / scale - Clock.monotonic()
+    if time_left > 0s or Clock.monotonic() - woke >= max_turn {
+      if tasks.sleep(max(time_left, 0s)) is not :woke { return }
+      woke = Clock.monotonic()
+    }
 
     shared_state.change(Centrifuge, (state, tx) => {
       finished = state.output.size()

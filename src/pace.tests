@@ -1,3 +1,4 @@
+import clock { FakeClock }
 import sim
 
 with Centrifuge = machine.new()
@@ -40,5 +41,21 @@ test "the clock is never ahead, nor more than two turns behind" (
       }
     },
     () => keep_time(scale),
+  )
+}
+
+// Each reading of this clock takes a millisecond, so the machine can never catch up.
+test "callers get their turns while the clock is behind" with Clock = FakeClock { step: 1 } {
+  tasks.cancel_when(
+    () => {
+      for _ in 0..10 {
+        before = machine_time()
+        _ = tasks.sleep(0s)
+        expect machine_time() - before <= 20
+      }
+
+      expect machine_time() > 20
+    },
+    () => keep_time(1_000),
   )
 }
