@@ -86,6 +86,12 @@ pub type Machine {
     }
   }
 
+  // Only a caller's OPEN holds the lid, and only its SAG puts off the end of a run.
+  claim every method except [hold_lid] { old @cycle.is_lid_held or not @cycle.is_lid_held }
+  claim every method except [sag] {
+    @run > old @run or @cycle.most_seconds_left() <= old @cycle.most_seconds_left()
+  }
+
   // No request moves the clock.
   claim every method except [tick, advance_run] { @now == old @now }
 
@@ -151,6 +157,9 @@ pub fn Machine.report(self, id: Str) -> Report? {
   claim if result is some(report) { report.tube().id == id and @holds(report.tube()) }
   claim (result is some(:finished(_))) == @output.has(id)
   claim if result is some(:finished(spin)) { @output.get(id) == spin }
+  claim if result is some(:in_rotor(spin)) {
+    spin.seconds_at_speed == @cycle.rotor.seconds_at_speed
+  }
 
   if @output.get(id) is some(spin) { return :finished(spin) }
   if @queue.find(id) is some(tube) { return :queued(tube) }
@@ -253,7 +262,11 @@ pub fn Machine.sag(edit self, seconds: Seconds) { @cycle.sag(seconds) }
 
 pub fn Machine.hold_lid(edit self) { @cycle.hold_lid() }
 
-pub fn Machine.release_lid(edit self) { @cycle.release_lid() }
+pub fn Machine.release_lid(edit self) {
+  claim not @cycle.is_lid_held
+
+  @cycle.release_lid()
+}
 
 // Lets one second pass.
 pub fn Machine.tick(edit self) {
