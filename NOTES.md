@@ -10,6 +10,12 @@ SPEC.md is a short brief. These are the choices that its owner is likeliest to w
 - **Must tubes outlive a restart?** No. They are made up, so each start is an empty machine.
 - **How many callers may connect?** As many as the process's limit on open files allows, with no
   fixed number. README.md has the figures.
+- **May a caller close its sending side and still `WAIT`?** Yes, until the server is three quarters
+  full. The alternative is to treat every such caller as gone, which is simpler but breaks `nc -N`.
+- **What if the planner proposes an unsafe load, or none?** No input is known to cause that. The
+  server would stop, and lose its tubes. The alternative is a fault that callers can see and clear.
+- **Is every `WAIT` owed its tube's last report?** No. If another caller takes the tube the moment
+  that it's unloaded, the wait may get `no_such_tube`. The alternative is to keep reports a while.
 
 ## Rules that must always hold
 1. The rotor never turns with opposing buckets outside the weight tolerance.
@@ -17,7 +23,7 @@ SPEC.md is a short brief. These are the choices that its owner is likeliest to w
 3. Tubes with different recipes never share a run.
 4. A tube is called spun only if it had its recipe's whole time at full speed.
 5. No tube is lost, altered, or in two places at once.
-6. An urgent tube doesn't wait for a batch to fill, and urgent tubes can't keep a routine one
+6. An urgent tube waits 15 s at most for a batch to fill, and urgent tubes can't keep a routine one
    waiting for ever.
 
 ## Other rules
@@ -29,3 +35,6 @@ SPEC.md is a short brief. These are the choices that its owner is likeliest to w
 - `ABORT` doesn't pause the machine, which goes on to the next batch.
 - Once a finished tube is taken, its id can be used again.
 - A shutdown answers each `WAIT` with the tube's report as it stands.
+- A weight may be written in any form that comes to whole tenths, such as `+12`, `12.40` or `1e1`.
+- A blank line is an `unknown_command`. A connection that begins as HTTP or TLS does is closed with
+  no reply, and so is one that leaves a reply unread for a real minute once its buffers are full.

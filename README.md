@@ -8,7 +8,8 @@ them, and reports each tube as `waiting`, `spun` or `interrupted`.
     tmp/main --listen 127.0.0.1:9000 --time-scale 100
 
 `--time-scale`, from 1 (the default) to 1000, is how many of the machine's seconds pass in a real
-one. Nothing is saved. There's no sign-in, so anyone who can connect can take any tube or abort a run.
+one. If the process is held up, the machine then hurries through the seconds that it missed.
+Nothing is saved. There's no sign-in, so anyone who can connect can take any tube or abort a run.
 
 Here is a session, in which the lines with `>` are sent:
 
@@ -62,9 +63,10 @@ and `server_full`.
 
 The number of callers that may be connected at once is a little under half of the process's hard
 limit on open files (`ulimit -Hn`): 448 for a limit of 1,024, and 1,984 for 4,096. It's lower if
-memory is short. One more gets `ERR server_full`, unless it can take the place of a caller that has
-never sent anything, which gets that reply instead. A connection is closed with no reply once it's
-been silent for three real hours, or has taken 30 real seconds over one line.
+memory is short, or for callers at one public Internet address. One more gets `ERR server_full`,
+unless it can take the place of a caller that has never sent anything, which gets that reply
+instead. A connection is closed with no reply once it's been silent for three real hours, or has
+taken 30 real seconds over one line.
 
 A caller may close its sending side and still hear the answer to a `WAIT`. But it looks the same as
 one that has hung up, so when more than three quarters of the places are in use, it gets
@@ -117,13 +119,14 @@ found no layout, the server would stop with a panic.
 
 **Only tested.** The proofs start from a request that's been read, end at a tube's report before
 it's worded, and go by the machine's own clock. So these are left to tests:
-- reading requests, wording replies, gathering `LIST`, and waking a `WAIT`
+- reading requests, wording replies, gathering `LIST`, and the run and bucket that a report names
+- waking a `WAIT`, and answering it for its own tube
 - keeping the machine's clock in step with the real one, and the exact length of each phase
 - that the planner always finds a load (any twelve tubes fit), with the most tubes and the fewest
   dummies
 - that a full batch starts at once, and the order in which tubes join a run
 - that a tube is only `interrupted` after an `ABORT`
-- the limit on callers, and the closing of silent connections
+- the limit on callers, making room for new ones, and the closing of silent connections
 
 The tests include random days under an observer that keeps its own books, plain models of the queue
 and the planner, callers that race, and the built server filled with tubes and with callers.
