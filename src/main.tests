@@ -2,10 +2,14 @@
 // race can be repeated.
 import random
 import tasks
-import server/scenarios { checkpoint, send_sigterm, wait, write_bytes }
+import server/scenarios { checkpoint, send_sigterm, wait, write_bytes, write_bytes_until }
 
 fn with_server(scenario: fn()) {
   scenarios.run(main, settings: ["--listen", "127.0.0.1:8090"], scenario)
+}
+
+fn with_fast_server(scale: TimeScale, scenario: fn()) {
+  scenarios.run(main, settings: ["--listen", "127.0.0.1:8090", "--time-scale", "{scale}"], scenario)
 }
 
 // Sends text on the named connection, which stays open, and returns what arrives within a second.
@@ -15,6 +19,16 @@ fn send(connection: Str, text: Str) -> Text {
 
 // Sends one request, and returns the reply without its last newline.
 fn ask(request: Str) -> Text { send("lab", "{request}\n").trim_suffix("\n") }
+
+// Sends text, and returns the moment that this many lines have arrived, or the limit has passed.
+fn exchange(connection: Str, text: Str, line_count: Int, limit: Duration = 1s) -> List<Text> {
+  reply =
+    write_bytes_until(connection, text, limit, so_far => so_far.body.count("\n") >= line_count)
+  reply.body.lines().map(line => "{line}")
+}
+
+// Sends text that begins with a WAIT, and lets 30 ms pass with no reply.
+fn begin_wait(connection: Str, text: Str) { expect exchange(connection, text, 1, 30ms) == [] }
 
 test "every caller sees a tube that one has presented" with scenarios {
   with_server(() => {
@@ -245,6 +259,68 @@ test "however ids are reused, a wait tells what became of its own tube" (seed: u
   })
 }
 
+const a_spun = "OK a spun run=1 bucket=A at_speed=5/5"
+
+fn present_a_under_held_lid() {
+  expect exchange("feeder", "OPEN\nADD a 12.0 1000 5 urgent\n", 2) == ["OK", "OK"]
+}
+
+test "a wait hears how its tube came out, though another takes it at once" with scenarios {
+  is_collector_first = each(true, false)
+  with_fast_server(1000, () => {
+    present_a_under_held_lid()
+    if not is_collector_first { begin_wait("dashboard", "WAIT a 30\n") }
+    begin_wait("collector", "WAIT a 30\nTAKE a\n")
+    if is_collector_first { begin_wait("dashboard", "WAIT a 30\n") }
+    expect exchange("feeder", "CLOSE\n", 1) == ["OK"]
+    expect exchange("collector", "", 2) == [a_spun, a_spun]
+    expect exchange("dashboard", "", 1) == [a_spun]
+
+    // To every later request, the tube is gone.
+    expect exchange("dashboard", "TUBE a\nWAIT a 1\nLIST\n", 3, 5ms)
+      == ["ERR no_such_tube", "ERR no_such_tube", "OK 0"]
+    expect ask("STATUS").ends_with(" queued=0 finished=0")
+  })
+}
+
+test "a wait hears how its tube came out, though another has the id by then" with scenarios {
+  with_fast_server(1000, () => {
+    present_a_under_held_lid()
+    begin_wait("collector", "WAIT a 30\nTAKE a\nADD a 9.0 3000 7200 routine\n")
+    begin_wait("dashboard", "WAIT a 30\n")
+    expect exchange("feeder", "CLOSE\n", 1) == ["OK"]
+    expect exchange("collector", "", 3) == [a_spun, a_spun, "OK"]
+    expect exchange("dashboard", "", 1) == [a_spun]
+    expect send("dashboard", "TUBE a\n").starts_with("OK a waiting")
+  })
+}
+
+test "a wait hears that its tube was interrupted, though another takes it at once" with scenarios {
+  with_fast_server(10, () => {
+    present_a_under_held_lid()
+    begin_wait("collector", "WAIT a 30\nTAKE a\n")
+    begin_wait("dashboard", "WAIT a 30\n")
+    expect exchange("feeder", "CLOSE\n", 1) == ["OK"]
+    wait(1500ms)
+    expect ask("STATUS").starts_with("OK loading ")
+    expect exchange("feeder", "ABORT\n", 1) == ["OK"]
+
+    interrupted = "OK a interrupted run=1 bucket=A at_speed=0/5"
+    expect exchange("collector", "", 2) == [interrupted, interrupted]
+    expect exchange("dashboard", "", 1) == [interrupted]
+  })
+}
+
+test "a wait for a withdrawn tube isn't given the last report of the next" with scenarios {
+  with_fast_server(1000, () => {
+    present_a_under_held_lid()
+    begin_wait("dashboard", "WAIT a 30\n")
+    expect exchange("collector", "TAKE a\nADD a 12.0 1000 5 urgent\nCLOSE\nWAIT a 30\nTAKE a\n", 5)
+      == ["OK a waiting", "OK", "OK", a_spun, a_spun]
+    expect exchange("dashboard", "", 1) == ["ERR no_such_tube"]
+  })
+}
+
 test "a shutdown answers a caller that's waiting" with scenarios {
   with_server(() => {
     expect send("a", "ADD a 12 200 5 routine\nWAIT a 600\n") == "OK\n"
@@ -256,7 +332,7 @@ test "a shutdown answers a caller that's waiting" with scenarios {
 }
 
 test "the time scale speeds up the machine's clock" with scenarios {
-  scenarios.run(main, settings: ["--listen", "127.0.0.1:8090", "--time-scale", "70"], () => {
+  with_fast_server(70, () => {
     expect ask("ADD a 12.4 3000 600 routine") == "OK"
     wait(13s)
     expect ask("TUBE a").starts_with("OK a waiting run=1")
