@@ -321,6 +321,63 @@ test "a wait for a withdrawn tube isn't given the last report of the next" with 
   })
 }
 
+// What callers send behind a WAIT, which runs before the other waiters have had their turns.
+fn draw_next_requests(edit rng: random.Rng) -> Text {
+  var requests = ""
+  for _ in 0..rng.below(4) {
+    id = "t{rng.below(2)}"
+    requests.add(match rng.below(5) {
+      0 | 1 => "TAKE {id}\n"
+      2 => "TAKE {id}\nADD {id} 9 200 1 urgent\n"
+      3 => "TAKE {id}\nADD {id} 9 200 1 urgent\nWAIT {id} 60\nTAKE {id}\n"
+      else => "WAIT {id} 60\n"
+    })
+  }
+
+  requests
+}
+
+test "whatever callers do next, all who wait for a tube get its last report" (
+  seed: u64,
+  is_aborted: Bool,
+) with scenarios {
+  with_fast_server(10, () => {
+    var rng = random.new(seed), tube_by_connection = Map<Text, Int>()
+    expect ask("OPEN\nADD t0 12 200 5 urgent\nADD t1 12 200 5 urgent") == "OK\nOK\nOK"
+    for caller in 0..8 {
+      connection = "caller-{caller}"
+      tube = rng.below(2)
+
+      // Other waits for the same tubes come and go before the run.
+      match rng.below(6) {
+        0 => begin_wait(connection, "WAIT t{tube} 1\n")
+        1 => {
+          begin_wait(connection, "WAIT t{tube} 60\n")
+          scenarios.close(connection)
+        }
+        else => {
+          begin_wait(connection, "WAIT t{tube} 60\n{draw_next_requests(edit rng)}")
+          tube_by_connection[connection] = tube
+        }
+      }
+    }
+
+    wait(2s)
+    expect ask("CLOSE") == "OK"
+    wait(100ms)
+    if is_aborted { expect ask("ABORT") == "OK" }
+
+    // The waiters only read once the tubes that took over the ids have come and gone too.
+    wait(10s)
+    status = if is_aborted { "interrupted" } else { "spun" }
+    seconds = if is_aborted { 0 } else { 5 }
+    for connection, tube in tube_by_connection {
+      expect exchange(connection, "", 1).first()
+        == "OK t{tube} {status} run=1 bucket={["C", "A"][tube]} at_speed={seconds}/5"
+    }
+  })
+}
+
 test "a shutdown answers a caller that's waiting" with scenarios {
   with_server(() => {
     expect send("a", "ADD a 12 200 5 routine\nWAIT a 600\n") == "OK\n"
