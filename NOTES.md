@@ -14,8 +14,6 @@ SPEC.md is a short brief. These are the choices that its owner is likeliest to w
   full. The alternative is to treat every such caller as gone, which is simpler but breaks `nc -N`.
 - **What if the planner proposes an unsafe load, or none?** No input is known to cause that. The
   server would stop, and lose its tubes. The alternative is a fault that callers can see and clear.
-- **Is every `WAIT` owed its tube's last report?** No. If another caller takes the tube the moment
-  that it's unloaded, the wait may get `no_such_tube`. The alternative is to keep reports a while.
 
 ## Rules that must always hold
 1. The rotor never turns with opposing buckets outside the weight tolerance.
@@ -25,6 +23,12 @@ SPEC.md is a short brief. These are the choices that its owner is likeliest to w
 5. No tube is lost, altered, or in two places at once.
 6. An urgent tube waits 15 s at most for a batch to fill, and urgent tubes can't keep a routine one
    waiting for ever.
+7. Everyone who is waiting for a tube when it comes out gets the same report, whatever other callers
+   do next.
+8. A `WAIT` never tells of any tube but the one that it began with.
+9. A `WAIT` is answered as soon as its tube is unloaded or taken.
+10. The server's memory doesn't grow with the number of tubes that have been taken, even if their
+    waiters hung up.
 
 ## Other rules
 - The machine moves in whole seconds of its own clock, so a wait can be up to one of them short.

@@ -72,8 +72,10 @@ A caller may close its sending side and still hear the answer to a `WAIT`. But i
 one that has hung up, so when more than three quarters of the places are in use, it gets
 `ERR server_full`, and its later lines aren't carried out.
 
-A `WAIT` is for the tube that has the id when the wait begins. If that tube is taken, the reply is
-`ERR no_such_tube`, even if another has the id by then.
+A `WAIT` begins when the server reaches its line, and is for the tube that has the id then. If that
+tube is unloaded during the wait, the reply is its last report, however soon it's taken. If it's
+taken from the queue, the reply is `ERR no_such_tube`. Both hold even if another tube has the id by
+then. A `TAKE` frees the id and the tube's place at once, and later requests know nothing of it.
 
 A tube is `waiting` until the arm has unloaded it. Once it's in a run, its report also has the run,
 the bucket, and its seconds at full speed out of those that it needs. The queue holds 1,000 tubes,
@@ -134,5 +136,6 @@ and the planner, callers that race, and the built server filled with tubes and w
 ## The files
 In src/, loads.stet and rotor.stet hold the safety rules. planner.stet balances a batch,
 batching.stet chooses it, and cycle.stet runs it. machine.stet joins those, and pace.stet drives its
-clock. requests.stet, replies.stet and talk.stet are the protocol, and places.stet counts the
-callers. src/proofs/batching.stet has the lemmas behind the limits on waiting.
+clock. requests.stet, replies.stet and talk.stet are the protocol, waits.stet keeps a taken tube's
+report for those who were waiting, and places.stet counts the callers. src/proofs/batching.stet has
+the lemmas behind the limits on waiting.

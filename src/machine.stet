@@ -9,6 +9,7 @@ import ./loads { Bucket, Seat }
 import ./refusal { Refusal }
 import ./rotor { Rotor }
 import ./tubes { Seconds, Tube }
+import ./waits { Ticket, Waits }
 
 const max_tubes = 10_000
 
@@ -20,15 +21,13 @@ pub const waits_may_end = tasks.Notify.new()
 // A tube's part in a run.
 pub data Spin { tube: Tube, run: Size, bucket: Bucket, seconds_at_speed: Size }
 
-// Stands for one tube, even once it has been taken and another has its id.
-pub data Ticket { id: Text, serial: Size }
-
 pub type Machine {
   pub readonly now: Size = 0,  // Seconds on the machine's own clock.
   pub readonly queue: Queue = Queue(),
   pub readonly cycle: Cycle = Cycle(),
   pub readonly run: Size = 0,  // The number of the latest run. The first is 1.
   pub readonly output: Table<Text, Spin> = Table(),
+  pub readonly waits: Waits = Waits(),
   presented: Size = 0,                   // How many tubes have been accepted.
   serials: Table<Text, Size> = Table(),  // For each tube, how many were accepted before it.
 }
@@ -60,7 +59,7 @@ pub type Machine {
     }
   }
 
-  // Every tube has a ticket, which lasts as long as the tube is here and never passes to another.
+  // Every tube has a serial number, which lasts as long as it's here and never passes to another.
   claim every id: Text { @serials.has(id) == @has(id) }
   claim every id: Text {
     if @serials.get(id) is some(serial) { serial < @presented }
@@ -114,6 +113,7 @@ spec fn has_moved_for(seconds: Int, before: Rotor, after: Rotor) -> Bool {
 fn Machine.visit_tables(edit self, edit visitor: Visitor) {
   @output.visit(edit visitor)
   @serials.visit(edit visitor)
+  @waits.visit_tables(edit visitor)
 }
 
 pub fn new() -> SharedState<Machine> { shared_state.new(Machine {}, Machine.visit_tables) }
@@ -168,11 +168,11 @@ pub fn Machine.report(self, id: Str) -> Report? {
   :in_rotor(@spin_so_far(try load.seat_of(id)))
 }
 
-pub fn Machine.ticket_for(self, id: Str) -> Ticket? { Ticket { id, serial: try @serials.get(id) } }
-
-// Returns none once the ticket's tube has been taken.
+// What a wait that's under way would be told now. It's none if its tube was taken from the queue.
 pub fn Machine.report_by(self, ticket: Ticket) -> Report? {
-  if @ticket_for(ticket.id) == ticket { @report(ticket.id) } else { none }
+  awaited = try @waits.by_serial.get(ticket.serial)
+  if @serials.get(awaited.id) == ticket.serial { return @report(awaited.id) }
+  :finished(try awaited.taken)
 }
 
 fn Machine.has(self, id: Str) -> Bool { @queue.has(id) or @cycle.has(id) or @output.has(id) }
@@ -249,12 +249,23 @@ pub fn Machine.hand_back(edit self, id: Str) -> Report {
   match report {
     :queued(_) => @queue.remove(id)
     :in_rotor(_) => fail Refusal.in_rotor
-    :finished(_) => @output.remove(id)
+    :finished(spin) => {
+      @output.remove(id)
+      @waits.keep_if_awaited(@serials.at(id), spin)
+    }
   }
 
   @serials.remove(id)
   report
 }
+
+// The ticket has to be given to `end_wait`, or the tube's last report would be kept for ever.
+pub fn Machine.begin_wait(edit self, id: Str) -> Ticket {
+  serial = @serials.get(id) else fail Refusal.no_such_tube
+  @waits.begin(id, serial)
+}
+
+pub fn Machine.end_wait(edit self, ticket: Ticket) { @waits.end(ticket) }
 
 pub fn Machine.abort(edit self) { @cycle.abort() }
 

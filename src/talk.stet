@@ -2,11 +2,12 @@
 import net
 import shared_state
 import server/listener
-import ./machine { Centrifuge, Machine, Report, Ticket }
+import ./machine { Centrifuge, Machine, Report }
 import ./places { Place, Places }
 import ./refusal { Refusal }
 import ./replies
 import ./requests { Request }
+import ./waits { Ticket }
 
 const max_line_size = 256
 const memory_per_listed_tube = 512
@@ -38,10 +39,13 @@ fn respond(edit connection: listener.Connection, edit place: Place, request: Req
     :add(tube) => change(state => state.add(tube))
     :tube(id) => reply_with(shared_state.read(Centrifuge, state => state.report(id)))
     :wait(id, seconds) => {
-      ticket =
-        shared_state.read(Centrifuge, state => state.ticket_for(id)) else fail Refusal.no_such_tube
-      wait_for_tube(edit connection, edit place, ticket, Duration.from_seconds(seconds))
-      reply_with(report_by(ticket))
+      // Beginning a wait is a change, which costs much more than a read.
+      found = shared_state.read(Centrifuge, state => state.report(id))
+      if found?.status() != :waiting { return reply_with(found) }
+
+      wait = Wait { ticket: shared_state.change(Centrifuge, (state, _) => state.begin_wait(id)) }
+      wait_for_tube(edit connection, edit place, wait.ticket, Duration.from_seconds(seconds))
+      reply_with(report_by(wait.ticket))
     }
     :hand_back(id) => {
       report = shared_state.change(Centrifuge, (state, tx) => {
@@ -73,6 +77,13 @@ fn change(make_edit: pure fn(edit Machine) fails Refusal) -> Text {
 fn reply_with(found: Report?) -> Text {
   report = found else fail Refusal.no_such_tube
   "OK {replies.describe_tube(report)}"
+}
+
+// A wait ends when this is dropped, even if that's because its connection broke.
+unique type Wait { ticket: Ticket } cleanup end_wait(ticket)
+
+fn end_wait(ticket: Ticket) {
+  shared_state.change(Centrifuge, (state, _) => state.end_wait(ticket))
 }
 
 fn report_by(ticket: Ticket) -> Report? {
