@@ -20,14 +20,14 @@ fn send(connection: Str, text: Str) -> Text {
 // Sends one request, and returns the reply without its last newline.
 fn ask(request: Str) -> Text { send("lab", "{request}\n").trim_suffix("\n") }
 
-// Sends text, and returns the moment that this many lines have arrived, or the limit has passed.
+// Sends text, and reads until this many lines have arrived or the limit has passed.
 fn exchange(connection: Str, text: Str, line_count: Int, limit: Duration = 1s) -> List<Text> {
   reply =
     write_bytes_until(connection, text, limit, so_far => so_far.body.count("\n") >= line_count)
   reply.body.lines().map(line => "{line}")
 }
 
-// Sends text that begins with a WAIT, and lets 30 ms pass with no reply.
+// Sends text that begins with a WAIT, which mustn't be answered yet.
 fn begin_wait(connection: Str, text: Str) { expect exchange(connection, text, 1, 30ms) == [] }
 
 test "every caller sees a tube that one has presented" with scenarios {
@@ -374,6 +374,54 @@ test "whatever callers do next, all who wait for a tube get its last report" (
     for connection, tube in tube_by_connection {
       expect exchange(connection, "", 1).first()
         == "OK t{tube} {status} run=1 bucket={["C", "A"][tube]} at_speed={seconds}/5"
+    }
+  })
+}
+
+// A wait also looks at its tube once a real second, which hides a missed wake at a time scale of 1.
+test "a wait is answered as its tube is unloaded" with scenarios {
+  with_fast_server(1000, () => {
+    expect exchange("feeder", "ADD a 12.0 1000 5 urgent\nWAIT a 30\n", 2, 40ms) == ["OK", a_spun]
+  })
+}
+
+test "a wait is answered as its tube is taken from the queue" with scenarios {
+  with_fast_server(1000, () => {
+    present_a_under_held_lid()
+    expect exchange("dashboard", "WAIT a 30\n", 1, 100ms) == []
+    expect exchange("collector", "TAKE a\n", 1) == ["OK a waiting"]
+    expect exchange("dashboard", "", 1, 1ms) == ["ERR no_such_tube"]
+  })
+}
+
+// The machine's time in a reply to STATUS.
+fn time_in(status: Str) -> Int {
+  status.words().get(2)?.strip_prefix("time=")?.to_int() else panic("that isn't a status")
+}
+
+type PauseMs = Int where 0 <= it <= 2_000
+
+// A STATUS behind each WAIT shows when it ended, to the millisecond.
+test "however long it has lasted, a wait ends in the second that its tube is out" (
+  pause: PauseMs,
+  is_rack_empty: Bool,
+) with scenarios {
+  // The run begins a second after the CLOSE, and takes 22.
+  (requests, seconds_until_out) =
+    each(("TAKE a\n", 0), ("TAKE a\nADD a 9 200 5 urgent\n", 0), ("CLOSE\n", 23))
+  with_fast_server(1000, () => {
+    if not is_rack_empty {
+      expect ask("ADD b 12 200 5 urgent\nWAIT b 30").contains("b spun")
+    }
+
+    present_a_under_held_lid()
+    waiters = ["collector", "dashboard"]
+    for waiter in waiters { begin_wait(waiter, "WAIT a 30\nSTATUS\n") }
+    wait(pause * 1ms)
+
+    asked = time_in(exchange("feeder", "STATUS\n{requests}", 2)[0])
+    for waiter in waiters {
+      expect time_in(exchange(waiter, "", 2)[1]) == asked + seconds_until_out
     }
   })
 }
