@@ -1,19 +1,7 @@
 # Notes
 
 ## Open questions
-SPEC.md is a short brief. These are the choices that its owner is likeliest to want changed.
-- **It gives no figures and no protocol.** The rotor's size, the tolerance, the dummies, the ramps
-  and the waiting times were all chosen here.
-- **May an urgent tube cut a run short?** No. It waits for the run to end.
-- **Is an interrupted tube spun again?** Not by the machine. The caller decides, and a new spin
-  starts from zero.
-- **Must tubes outlive a restart?** No. They are made up, so each start is an empty machine.
-- **How many callers may connect?** As many as the process's limit on open files allows, with no
-  fixed number. README.md has the figures.
-- **May a caller close its sending side and still `WAIT`?** Yes, until the server is three quarters
-  full. The alternative is to treat every such caller as gone, which is simpler but breaks `nc -N`.
-- **What if the planner proposes an unsafe load, or none?** No input is known to cause that. The
-  server would stop, and lose its tubes. The alternative is a fault that callers can see and clear.
+None.
 
 ## Rules that must always hold
 1. The rotor never turns with opposing buckets outside the weight tolerance.
@@ -31,6 +19,16 @@ SPEC.md is a short brief. These are the choices that its owner is likeliest to w
     waiters hung up.
 
 ## Other rules
+The owner has settled these:
+- The figures, the protocol and the limit on callers are as README.md gives them. That limit follows
+  the one on open files, and a caller that has closed its sending side may `WAIT` until the server is
+  three quarters full.
+- An urgent tube never cuts a run short.
+- The machine doesn't spin an interrupted tube again by itself. A new spin starts from zero.
+- Each start is an empty machine.
+- If the planner's load ever fails its check, the server stops.
+
+These were chosen here:
 - The machine moves in whole seconds of its own clock, so a wait can be up to one of them short.
 - A batch is fixed once loading begins. A tube that comes later waits, even if it's urgent.
 - Any caller can `CLOSE` a held lid, and it stays held when the caller who opened it disconnects.
