@@ -73,6 +73,31 @@ pub type Machine {
     }
   }
 
+  // A tube that's waited for was presented, and its last report is only kept once it has left.
+  claim every serial: Size {
+    if @waits.by_serial.get(serial) is some(awaited) {
+      serial < @presented and every id: Text {
+        if @serials.get(id) == serial { awaited.id == id and awaited.taken is none }
+      }
+    }
+  }
+
+  // No two tubes have the same number.
+  claim every id: Text {
+    every other: Text {
+      if @serials.has(id) and @serials.get(id) == @serials.get(other) { id == other }
+    }
+  }
+
+  // A wait follows its own tube. Once that's unloaded or taken, nothing changes what it's told.
+  claim every method except [end_wait] {
+    every ticket: Ticket {
+      if old @waits.has(ticket) {
+        @waits.has(ticket) and @report_by(ticket) == @sequel_to((old self).report_by(ticket))
+      }
+    }
+  }
+
   // No queued tube has its wait started again.
   claim every method except [add] {
     every entry in @queue.entries { (old @queue.entries).has(entry) }
@@ -99,6 +124,15 @@ pub type Machine {
   claim every method {
     @now - old @now <= 1 and has_moved_for(@now - old @now, old @cycle.rotor, @cycle.rotor)
   }
+
+// What a wait is owed after a change, given what it would have been told before.
+spec fn Machine.sequel_to(self, before: Report?) -> Report? {
+  match before {
+    some(:queued(tube)) => @report(tube.id)
+    some(:in_rotor(spin)) => @report(spin.tube.id)
+    some(:finished(_)) | none => before
+  }
+}
 
 spec fn has_moved_for(seconds: Int, before: Rotor, after: Rotor) -> Bool {
   is_at_speed = after.load is some(load) and before.speed == after.speed == load.recipe.rpm
@@ -261,11 +295,26 @@ pub fn Machine.hand_back(edit self, id: Str) -> Report {
 
 // The ticket has to be given to `end_wait`, or the tube's last report would be kept for ever.
 pub fn Machine.begin_wait(edit self, id: Str) -> Ticket {
+  claim succeeds == (old self).has(id)
+  claim if succeeds {
+    not old @waits.has(result) and @waits.has(result) and @report_by(result) == @report(id)
+  }
+
   serial = @serials.get(id) else fail Refusal.no_such_tube
   @waits.begin(id, serial)
 }
 
-pub fn Machine.end_wait(edit self, ticket: Ticket) { @waits.end(ticket) }
+pub fn Machine.end_wait(edit self, ticket: Ticket) {
+  claim every other: Ticket {
+    @waits.has(other) == (other != ticket and old @waits.has(other))
+  }
+
+  claim every other: Ticket {
+    if @waits.has(other) { @report_by(other) == (old self).report_by(other) }
+  }
+
+  @waits.end(ticket)
+}
 
 pub fn Machine.abort(edit self) { @cycle.abort() }
 

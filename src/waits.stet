@@ -6,37 +6,63 @@ import ./machine { Spin }
 // Stands for one wait, for the tube that has this serial number.
 pub data Ticket { serial: Size, number: Size }
 
-// A tube that someone is waiting for.
+// A tube that someone is waiting for. A change copies this, so it only counts its waits.
 pub type Awaited {
   pub readonly id: Text,
   pub readonly taken: Spin? = none,  // How it came out, once it's been taken from the rack.
-  tickets: Table<Size, ()> = Table(),
+  wait_count: Size = 0,
+  numbers: ProofOnly<SpecSet<Size>> = proof_only(SpecSet<Size>()),
 }
 
-pub type Waits { begun: Size = 0, pub readonly by_serial: Table<Size, Awaited> = Table() }
+pub type Waits {
+  begun: Size = 0,
+  tickets: Table<Ticket, ()> = Table(),
+  pub readonly by_serial: Table<Size, Awaited> = Table(),
+}
+  claim every ticket: Ticket {
+    if @has(ticket) { ticket.number < @begun }
+  }
+
+  // Each wait is counted for its own tube, and nothing is kept of a tube that has none.
+  claim every ticket: Ticket {
+    @has(ticket)
+      == (@by_serial.get(ticket.serial) is some(awaited) and awaited.numbers.has(ticket.number))
+  }
+
+  claim every serial: Size {
+    if @by_serial.get(serial) is some(awaited) { awaited.wait_count == awaited.numbers.size() > 0 }
+  }
 
 pub fn Waits.new() -> Waits { Waits {} }
 
 pub fn Waits.visit_tables(edit self, edit visitor: Visitor) {
-  @by_serial.visit_with_rows(edit visitor, Awaited.visit_tables)
+  @tickets.visit(edit visitor)
+  @by_serial.visit(edit visitor)
 }
 
-fn Awaited.visit_tables(edit self, edit visitor: Visitor) { @tickets.visit(edit visitor) }
+// The wait has begun, and hasn't ended.
+pub fn Waits.has(self, ticket: Ticket) -> Bool { @tickets.has(ticket) }
 
 pub fn Waits.begin(edit self, id: Str, serial: Size) -> Ticket {
-  number = @begun
+  ticket = Ticket { serial, number: @begun }
   @begun += 1
-  @by_serial.get_or_insert(serial, Awaited { id }).tickets.put(number, ())
-  Ticket { serial, number }
+  @tickets.put(ticket, ())
+  edit awaited = @by_serial.get_or_insert(serial, Awaited { id })
+  awaited.wait_count += 1
+  awaited.numbers = proof_only(awaited.numbers.with_key(ticket.number))
+  ticket
 }
 
 pub fn Waits.keep_if_awaited(edit self, serial: Size, spin: Spin) {
   if edit @by_serial.get_to_edit(serial) is some(awaited) { awaited.taken = spin }
 }
 
-// A cleanup may run twice, so this goes by the wait's own number and not by a count.
 pub fn Waits.end(edit self, ticket: Ticket) {
-  edit awaited = @by_serial.get_to_edit(ticket.serial) else return
-  awaited.tickets.remove(ticket.number)
-  if awaited.tickets.is_empty() { @by_serial.remove(ticket.serial) }
+  if not @has(ticket) { return }  // A cleanup may run twice.
+
+  @tickets.remove(ticket)
+  edit awaited = @by_serial.at_to_edit(ticket.serial)
+  awaited.wait_count -= 1
+  awaited.numbers = proof_only(awaited.numbers.without(ticket.number))
+  if awaited.wait_count == 0 { @by_serial.remove(ticket.serial) }
 }
