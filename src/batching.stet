@@ -7,7 +7,7 @@ import ./planner
 import ./refusal { Refusal }
 import ./tubes { Recipe, Tube }
 
-// Every change to the machine copies the queue, so measure before you raise this.
+// Every change to the queue copies it, so measure before you raise this.
 const max_queued = 1_000
 
 // How many runs in a row may leave the oldest overdue routine tube behind.

@@ -22,8 +22,8 @@ pub const waits_may_end = tasks.Notify.new()
 pub data Spin { tube: Tube, run: Size, bucket: Bucket, seconds_at_speed: Size }
 
 pub type Machine {
-  pub readonly now: Size = 0,  // Seconds on the machine's own clock.
-  pub readonly queue: Queue = Queue(),
+  pub readonly now: Size = 0,                              // Seconds on the machine's own clock.
+  pub readonly queue: Frozen<Queue> = Frozen.of(Queue()),  // Only copied by changes that edit it.
   pub readonly cycle: Cycle = Cycle(),
   pub readonly run: Size = 0,  // The number of the latest run. The first is 1.
   pub readonly output: Table<Text, Spin> = Table(),
@@ -266,7 +266,7 @@ pub fn Machine.add(edit self, tube: Tube) {
 
   if @has(tube.id) { fail Refusal.duplicate_id }
   if @tube_count() >= max_tubes { fail Refusal.machine_full }
-  @queue.add(tube, @now)
+  @queue.edit_value(queue => queue.add(tube, @now))
   @serials.put(tube.id, @presented)
   @presented += 1
 }
@@ -281,7 +281,7 @@ pub fn Machine.hand_back(edit self, id: Str) -> Report {
 
   report = @report(id) else fail Refusal.no_such_tube
   match report {
-    :queued(_) => @queue.remove(id)
+    :queued(_) => @queue.edit_value(queue => queue.remove(id))
     :in_rotor(_) => fail Refusal.in_rotor
     :finished(spin) => {
       @output.remove(id)
@@ -377,7 +377,7 @@ fn Machine.begin_run_if_due(edit self) {
   claim every id: Text { @has(id) == (old self).has(id) }
   claim identical(@output, old @output) and @now == old @now
 
-  if @cycle.can_begin() and @queue.take_load(@now) is some(load) {
+  if @cycle.can_begin() and @queue.edit_value(queue => queue.take_load(@now)) is some(load) {
     @cycle.begin(load)
     @run += 1
   }

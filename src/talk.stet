@@ -39,10 +39,6 @@ fn respond(edit connection: listener.Connection, edit place: Place, request: Req
     :add(tube) => change(state => state.add(tube))
     :tube(id) => reply_with(shared_state.read(Centrifuge, state => state.report(id)))
     :wait(id, seconds) => {
-      // Beginning a wait is a change, which costs much more than a read.
-      found = shared_state.read(Centrifuge, state => state.report(id))
-      if found?.status() != :waiting { return reply_with(found) }
-
       wait = Wait { ticket: shared_state.change(Centrifuge, (state, _) => state.begin_wait(id)) }
       wait_for_tube(edit connection, edit place, wait.ticket, Duration.from_seconds(seconds))
       reply_with(report_by(wait.ticket))
