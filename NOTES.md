@@ -21,8 +21,8 @@ None.
 ## Other rules
 The owner has settled these:
 - The figures, the protocol and the limit on callers are as README.md gives them. That limit follows
-  the one on open files, and a caller that has closed its sending side may `WAIT` until the server is
-  three quarters full.
+  the one on open files, and a caller that has closed its sending side may `WAIT` until the server
+  is three quarters full.
 - An urgent tube never cuts a run short.
 - The machine doesn't spin an interrupted tube again by itself. A new spin starts from zero.
 - Each start is an empty machine.

@@ -108,10 +108,9 @@ These are proved of the machine's state, whatever callers do:
   of the queue, the rotor and the rack, and never in two slots.
 - **A tube is accepted** unless its id is in use, or the queue or the machine is full. Counting the
   machine's 10,000 is only tested.
-- **A wait** follows the tube that it began with. Once that's unloaded, the wait has its last report,
-  and no later request or second changes that, nor does another wait's beginning or end. A wait whose
-  tube was taken from the queue never gets a report. Nothing is kept for a tube once its waits have
-  all been ended.
+- **A wait** follows the tube that it began with. Once that's unloaded, the machine has its last
+  report for the wait, whatever other callers do. If it's taken from the queue, the wait never gets
+  a report. A taken tube's report is dropped once its waits have all been ended.
 - **No tube waits for ever,** unless callers keep holding the lid or cutting the power:
   - Unless the lid is held, no second ends with the machine idle and a tube past its 15 s or 300 s.
   - Every run comes to an end.
@@ -126,8 +125,8 @@ found no layout, the server would stop with a panic.
 **Only tested.** The proofs start from a request that's been read, end at a tube's report before
 it's worded, and go by the machine's own clock. So these are left to tests:
 - reading requests, wording replies, gathering `LIST`, and the run and bucket that a report names
-- waking a `WAIT` on time, replying with the report that the machine has for it, and ending it however
-  its connection ends
+- waking a `WAIT` on time, replying with the report that the machine has for it, and ending it
+  however its connection ends
 - keeping the machine's clock in step with the real one, and the exact length of each phase
 - that the planner always finds a load (any twelve tubes fit), with the most tubes and the fewest
   dummies
