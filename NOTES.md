@@ -9,14 +9,20 @@ None.
 3. Tubes with different recipes never share a run.
 4. A tube is called spun only if it had its recipe's whole time at full speed.
 5. No tube is lost, altered, or in two places at once.
-6. An urgent tube waits 15 s at most for a batch to fill, and urgent tubes can't keep a routine one
-   waiting for ever.
+6. An urgent tube waits 15 of the machine's seconds at most for a batch to fill, and urgent tubes
+   can't keep a routine one waiting for ever.
 7. Everyone who is waiting for a tube when it comes out gets the same report, whatever other callers
    do next.
 8. A `WAIT` never tells of any tube but the one that it began with.
-9. A `WAIT` is answered as soon as its tube is unloaded or taken.
+9. A `WAIT` is answered as soon as its tube is unloaded or taken. If it's unloaded in a step, that's
+   as soon as the step ends.
 10. The server's memory doesn't grow with the number of tubes that have been taken, even if their
     waiters hung up.
+11. Stepped seconds do just what running seconds do, however the steps are split. So one caller's
+    script, on a server that's started paused and never resumed, gets the same replies every time,
+    at any time scale.
+12. A paused clock moves only by steps, and never further than a step asks. It never goes back.
+13. No other caller's request is carried out, or sees the machine, partway through a step.
 
 ## Other rules
 The owner has settled these:
@@ -26,10 +32,14 @@ The owner has settled these:
 - An urgent tube never cuts a run short.
 - The machine doesn't spin an interrupted tube again by itself. A new spin starts from zero.
 - Each start is an empty machine.
-- If the planner's load ever fails its check, the server stops.
+- If the planner's load ever fails its check, the server stops, in a stepped second too.
 
 These were chosen here:
 - The machine moves in whole seconds of its own clock, so a wait can be up to one of them short.
+- `PAUSE` stops the clock where it stands. Seconds that it had fallen behind by are never made up.
+- Any caller can step or `RESUME` a clock that another has paused.
+- A step that has begun is played to its end, even if its caller hangs up or the server is told to
+  stop. Everything else waits for it, including a `WAIT` whose real seconds run out meanwhile.
 - A batch is fixed once loading begins. A tube that comes later waits, even if it's urgent.
 - Any caller can `CLOSE` a held lid, and it stays held when the caller who opened it disconnects.
 - The lid stays locked even if a sag has brought the rotor to rest. `ABORT` frees it.
