@@ -8,7 +8,8 @@ them, and reports each tube as `waiting`, `spun` or `interrupted`.
     tmp/main --listen 127.0.0.1:9000 --time-scale 100
 
 `--time-scale`, from 1 (the default) to 1000, is how many of the machine's seconds pass in a real
-one. If the process is held up, the machine then hurries through the seconds that it missed.
+one. If the process is held up, the machine then hurries through the seconds that it missed. With
+`--paused`, the server starts with the machine's clock stopped at `time=0`.
 Nothing is saved. There's no sign-in, so anyone who can connect can take any tube or abort a run.
 
 Here is a session, in which the lines with `>` are sent:
@@ -55,6 +56,9 @@ was done. A listing is `OK n`, followed by n lines.
 | `SAG seconds` | Cuts the motor's power during a spin. The rotor coasts, and then makes up the lost time | `not_running` |
 | `OPEN` | Holds the lid open (`lid=held`), so that no batch is formed and no spin starts | `lid_locked` |
 | `CLOSE` | Lets go of the lid | |
+| `CLOCK` | Shows the machine's clock, as `running time=100` or `paused time=100` | |
+| `PAUSE` | Stops the clock, and shows it | |
+| `RESUME` | Starts the clock, and shows it | |
 
 An id is 1 to 32 letters, digits, `-` or `_`. Grams are 5.0 to 25.0, in tenths, rpm is 100 to 10,000,
 and seconds are 1 to 7,200. Anything else gets `bad_id`, `bad_weight`, `bad_rpm`, `bad_seconds`,
@@ -80,6 +84,15 @@ then. A `TAKE` frees the id and the tube's place at once, and later requests kno
 A tube is `waiting` until the arm has unloaded it. Once it's in a run, its report also has the run,
 the bucket, and its seconds at full speed out of those that it needs. The queue holds 1,000 tubes,
 and the whole machine 10,000, so `TAKE` the finished ones.
+
+## Driving the clock
+There's one clock for all callers, and it stays paused when the caller who paused it hangs up. After
+`RESUME` it goes on from where it stands, at `--time-scale`, beginning with a whole second. Pausing
+a paused clock, or resuming a running one, changes nothing.
+
+While it's paused, every other request works as usual, at the second where the clock stands. A rotor
+that's paused at speed is still turning. The limits on a `WAIT` and on connections stay in real
+seconds.
 
 ## The machine
 - **Balance.** There are four buckets of four slots. A is opposite C, and B is opposite D. Opposing

@@ -21,8 +21,12 @@ pub const waits_may_end = tasks.Notify.new()
 // A tube's part in a run.
 pub data Spin { tube: Tube, run: Size, bucket: Bucket, seconds_at_speed: Size }
 
+// When the machine's clock was last set going, by the real clock and by its own.
+pub data Start { real_time: MonotonicTime, machine_time: Size }
+
 pub type Machine {
   pub readonly now: Size = 0,                              // Seconds on the machine's own clock.
+  pub readonly running_since: Start? = none,               // It's none while that clock is paused.
   pub readonly queue: Frozen<Queue> = Frozen.of(Queue()),  // Only copied by changes that edit it.
   pub readonly cycle: Cycle = Cycle(),
   pub readonly run: Size = 0,  // The number of the latest run. The first is 1.
@@ -150,7 +154,11 @@ fn Machine.visit_tables(edit self, edit visitor: Visitor) {
   @waits.visit_tables(edit visitor)
 }
 
-pub fn new() -> SharedState<Machine> { shared_state.new(Machine {}, Machine.visit_tables) }
+pub fn new(is_paused: Bool = false) -> SharedState<Machine> {
+  var state = Machine {}
+  if not is_paused { state.resume(Clock.monotonic()) }
+  shared_state.new(state, Machine.visit_tables)
+}
 
 // ## Where the tubes are
 
@@ -326,6 +334,14 @@ pub fn Machine.release_lid(edit self) {
   claim not @cycle.is_lid_held
 
   @cycle.release_lid()
+}
+
+pub fn Machine.is_paused(self) -> Bool { @running_since is none }
+
+pub fn Machine.pause(edit self) { @running_since = none }
+
+pub fn Machine.resume(edit self, real_time: MonotonicTime) {
+  if @is_paused() { @running_since = Start { real_time, machine_time: @now } }
 }
 
 // Lets one second pass.

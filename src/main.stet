@@ -1,4 +1,4 @@
-// centrifuge --listen HOST:PORT [--time-scale N]
+// centrifuge --listen HOST:PORT [--time-scale N] [--paused]
 //
 // Plays a centrifuge with a loading arm. README.md lists the commands.
 import cli
@@ -13,12 +13,14 @@ import ./talk
 data Options is cli.Cli {
   listen: net.Address,        // where callers connect
   time_scale: TimeScale = 1,  // how many times faster than life the machine runs
+  paused: Bool,               // start with the machine's clock stopped
 }
 
 // The exit code is 2 for a bad option, and 1 for any other failure.
 fn main() {
-  Options { listen: address, time_scale } = cli.read<Options>("centrifuge")
-  with Centrifuge = machine.new(), Places = Roster(talk.options.effective_max_connections()) {
+  Options { listen: address, time_scale, paused } = cli.read<Options>("centrifuge")
+  with Centrifuge = machine.new(is_paused: paused),
+      Places = Roster(talk.options.effective_max_connections()) {
     has_listened = listener.serve(
       address.host,
       address.port,

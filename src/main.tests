@@ -12,6 +12,14 @@ fn with_fast_server(scale: TimeScale, scenario: fn()) {
   scenarios.run(main, settings: ["--listen", "127.0.0.1:8090", "--time-scale", "{scale}"], scenario)
 }
 
+fn with_paused_server(scale: TimeScale, scenario: fn()) {
+  scenarios.run(
+    main,
+    settings: ["--listen", "127.0.0.1:8090", "--paused", "--time-scale", "{scale}"],
+    scenario,
+  )
+}
+
 // Sends text on the named connection, which stays open, and returns what arrives within a second.
 fn send(connection: Str, text: Str) -> Text {
   write_bytes(connection, text, 1s).bytes().utf8_lossy()
@@ -394,7 +402,7 @@ test "a wait is answered as its tube is taken from the queue" with scenarios {
   })
 }
 
-// The machine's time in a reply to STATUS.
+// The machine's time in a reply to STATUS or CLOCK.
 fn time_in(status: Str) -> Int {
   status.words().get(2)?.strip_prefix("time=")?.to_int() else panic("that isn't a status")
 }
@@ -540,5 +548,60 @@ test "a shutdown doesn't wait for an idle caller" with scenarios {
     send_sigterm()
     expect since.exit_codes() == [0]
     expect checkpoint().at - since.at < 1000
+  })
+}
+
+// ## Pausing
+
+test "a server that's started paused stands still, and answers as usual" with scenarios {
+  with_paused_server(1000, () => {
+    wait(200ms)
+    expect ask("CLOCK") == "OK paused time=0"
+    expect ask("ADD a 12.0 1000 5 urgent") == "OK"
+    expect ask("PAUSE") == "OK paused time=0"
+    wait(20s)
+    expect ask("STATUS") == "OK idle time=0 run=0 lid=closed rpm=0 queued=1 finished=0"
+    expect ask("TAKE a") == "OK a waiting"
+  })
+}
+
+test "a pause outlasts its caller, and a rotor that's paused at speed is turning" with scenarios {
+  with_server(() => {
+    expect ask("CLOCK") == "OK running time=0"
+    expect ask("ADD a 12 3000 30 urgent") == "OK"
+    wait(44s)
+    expect send("gone", "PAUSE\n") == "OK paused time=44\n"
+    scenarios.close("gone")
+    wait(60s)
+    expect ask("CLOCK") == "OK paused time=44"
+    expect ask("OPEN") == "ERR lid_locked"
+    expect ask("STATUS") == "OK spinning time=44 run=1 lid=closed rpm=3000 queued=0 finished=0"
+    expect ask("RESUME") == "OK running time=44"
+    wait(5s)
+    expect ask("TUBE a") == "OK a waiting run=1 bucket=A at_speed=15/30"
+  })
+}
+
+test "resuming a running clock doesn't hold it back" with scenarios {
+  with_paused_server(1, () => {
+    expect ask("RESUME") == "OK running time=0"
+    started = checkpoint().at
+    while checkpoint().at - started < 5_200 { expect ask("RESUME").starts_with("OK running ") }
+    expect ask("CLOCK") == "OK running time=5"
+  })
+}
+
+test "a paused server shuts down as promptly as a running one" with scenarios {
+  with_paused_server(1, () => {
+    expect ask("ADD a 12 3000 600 routine") == "OK"
+    is_waiting = each(false, true)
+    if is_waiting { begin_wait("dashboard", "WAIT a 600\n") }
+    since = checkpoint()
+    send_sigterm()
+    expect since.exit_codes() == [0]
+
+    // A wait looks for a shutdown once a second.
+    expect checkpoint().at - since.at < if is_waiting { 2000 } else { 1000 }
+    if is_waiting { expect send("dashboard", "") == "OK a waiting\n" }
   })
 }

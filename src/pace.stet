@@ -1,7 +1,7 @@
-// Keeps the machine's clock in step with the real one.
+// Keeps the machine's clock in step with the real one, except while it's paused.
 import shared_state
 import tasks
-import ./machine { Centrifuge }
+import ./machine { Centrifuge, Machine }
 
 // How many of the machine's seconds pass in a real one.
 pub type TimeScale = Int where 1 <= it <= 1_000
@@ -9,14 +9,20 @@ pub type TimeScale = Int where 1 <= it <= 1_000
 // Planning a load can take longer than a scaled second, so catching up mustn't shut callers out.
 const max_turn = 20ms
 
+// Woken by a RESUME.
+pub const clock_may_run = tasks.Notify.new()
+
 // Runs until it's canceled. After a late wake it plays the seconds that it missed together, since
 // waiting for busy callers after each one would only put it further behind.
 pub fn keep_time(scale: TimeScale) {
-  started = Clock.monotonic()
-  var woke = started
+  var woke = Clock.monotonic()
   loop {
-    now = shared_state.read(Centrifuge, state => state.now)
-    time_left = started + Duration.from_seconds(now + 1) / scale - Clock.monotonic()
+    due = shared_state.read(Centrifuge, state => next_second_due(state, scale)) else {
+      if not clock_may_run.wait_until(forever, is_running) { return }
+      continue
+    }
+
+    time_left = due - Clock.monotonic()
     if time_left > 0s or Clock.monotonic() - woke >= max_turn {
       if tasks.sleep(max(time_left, 0s)) is not :woke { return }
       woke = Clock.monotonic()
@@ -24,8 +30,22 @@ pub fn keep_time(scale: TimeScale) {
 
     shared_state.change(Centrifuge, (state, tx) => {
       finished = state.output.size()
-      state.tick()
+      tick_if_due(edit state, scale, Clock.monotonic())
       if state.output.size() > finished { tx.wake_all(machine.waits_may_end) }
     })
   }
+}
+
+fn is_running() -> Bool {
+  shared_state.read(Centrifuge, state => not state.is_paused())
+}
+
+fn next_second_due(state: Machine, scale: TimeScale) -> MonotonicTime? {
+  start = try state.running_since
+  start.real_time + Duration.from_seconds(state.now + 1 - start.machine_time) / scale
+}
+
+// The clock may have been paused, or even resumed, while `keep_time` slept.
+fn tick_if_due(edit state: Machine, scale: TimeScale, real_time: MonotonicTime) {
+  if next_second_due(state, scale) is some(due) and due <= real_time { state.tick() }
 }

@@ -59,3 +59,58 @@ test "callers get their turns while the clock is behind" with Clock = FakeClock 
     () => keep_time(1_000),
   )
 }
+
+fn pause() { shared_state.change(Centrifuge, (state, _) => state.pause()) }
+
+fn resume() {
+  shared_state.change(Centrifuge, (state, tx) => {
+    tx.wake_all(clock_may_run)
+    state.resume(Clock.monotonic())
+  })
+}
+
+test "a clock that's paused while it's behind never makes up those seconds" {
+  tasks.cancel_when(
+    () => {
+      _ = tasks.sleep(5500us)
+      sim.block_core(2s)
+      pause()
+      _ = tasks.sleep(10s)
+      expect machine_time() == 5
+
+      resume()
+      _ = tasks.sleep(3500us)
+      expect machine_time() == 8
+    },
+    () => keep_time(1_000),
+  )
+}
+
+// A short pause is over before `keep_time` has woken for the second that it interrupted.
+test "a resumed clock begins with a whole second, and then keeps to its scale" (
+  scale: TimeScale,
+  pauses: [(BusyMs, BusyMs)],
+) {
+  var resumed = Clock.monotonic(), resumed_from = 0
+  tasks.cancel_when(
+    () => {
+      for (running, paused) in pauses.first_items(4) {
+        _ = tasks.sleep(running * 1ms)
+        pause()
+        stopped_at = machine_time()
+        elapsed = Clock.monotonic() - resumed
+        settled = elapsed - 1ms
+        expect (settled * scale).seconds()
+          <= stopped_at - resumed_from
+          <= (elapsed * scale).seconds()
+
+        _ = tasks.sleep(paused * 1ms)
+        expect machine_time() == stopped_at
+        resume()
+        resumed = Clock.monotonic()
+        resumed_from = stopped_at
+      }
+    },
+    () => keep_time(scale),
+  )
+}

@@ -18,6 +18,10 @@ pub fn describe_machine(state: Machine) -> Text {
     + " queued={state.queue.entries.size} finished={state.output.size()}"
 }
 
+pub fn describe_clock(state: Machine) -> Text {
+  "{if state.is_paused() { "paused" } else { "running" }} time={state.now}"
+}
+
 pub fn list_tubes(state: Machine) -> Text { listing(state.reports().map(describe_tube)) }
 
 pub fn list_buckets(state: Machine) -> Text {

@@ -14,6 +14,9 @@ pub type Request =
   | sag(Seconds)
   | open
   | close
+  | pause
+  | resume
+  | clock
 
 pub fn parse(line: [u8]) -> Request {
   // A byte that isn't UTF-8 spoils just the word that it's in.
@@ -35,6 +38,9 @@ pub fn parse(line: [u8]) -> Request {
     ["SAG", seconds] => :sag(parse_seconds(seconds))
     ["OPEN"] => :open
     ["CLOSE"] => :close
+    ["PAUSE"] => :pause
+    ["RESUME"] => :resume
+    ["CLOCK"] => :clock
     [word, ..] if is_command(word) => fail Refusal.bad_arguments
     else => fail Refusal.unknown_command
   }
@@ -42,7 +48,7 @@ pub fn parse(line: [u8]) -> Request {
 
 fn is_command(word: Str) -> Bool {
   word is "ADD" | "TUBE" | "WAIT" | "TAKE" | "LIST" | "STATUS" | "BUCKETS" | "ABORT" | "SAG"
-    | "OPEN" | "CLOSE"
+    | "OPEN" | "CLOSE" | "PAUSE" | "RESUME" | "CLOCK"
 }
 
 fn parse_id(word: Str) -> TubeId { TubeId.of(word) else fail Refusal.bad_id }

@@ -19,6 +19,7 @@ expect parse("ADD a 12 {each("99", "10001", "3e3")} 600 routine") fails :bad_rpm
 expect parse("ADD a 12 3000 {each("0", "7201", "-1")} routine") fails :bad_seconds
 expect parse("ADD a 12 3000 600 soon") fails :bad_urgency
 expect parse(each("ADD a 12", "TUBE", "TUBE a b")) fails :bad_arguments
+expect parse(each("PAUSE 5", "RESUME 5", "CLOCK 5")) fails :bad_arguments
 expect parse(each("", "tube a", "SPIN")) fails :unknown_command
 
 test "no line makes the parser panic" (line: List<u8>) {

@@ -3,6 +3,7 @@ import net
 import shared_state
 import server/listener
 import ./machine { Centrifuge, Machine, Report }
+import ./pace
 import ./places { Place, Places }
 import ./refusal { Refusal }
 import ./replies
@@ -62,6 +63,16 @@ fn respond(edit connection: listener.Connection, edit place: Place, request: Req
     :sag(seconds) => change(state => state.sag(seconds))
     :open => change(state => state.hold_lid())
     :close => change(state => state.release_lid())
+    :pause => shared_state.change(Centrifuge, (state, _) => {
+      state.pause()
+      "OK {replies.describe_clock(state)}"
+    })
+    :resume => shared_state.change(Centrifuge, (state, tx) => {
+      tx.wake_all(pace.clock_may_run)
+      state.resume(Clock.monotonic())
+      "OK {replies.describe_clock(state)}"
+    })
+    :clock => "OK {shared_state.read(Centrifuge, replies.describe_clock)}"
   }
 }
 
