@@ -59,6 +59,7 @@ was done. A listing is `OK n`, followed by n lines.
 | `CLOCK` | Shows the machine's clock, as `running time=100` or `paused time=100` | |
 | `PAUSE` | Stops the clock, and shows it | |
 | `RESUME` | Starts the clock, and shows it | |
+| `STEP seconds` | Plays that many of a paused machine's seconds at once | `not_paused` |
 
 An id is 1 to 32 letters, digits, `-` or `_`. Grams are 5.0 to 25.0, in tenths, rpm is 100 to 10,000,
 and seconds are 1 to 7,200. Anything else gets `bad_id`, `bad_weight`, `bad_rpm`, `bad_seconds`,
@@ -93,6 +94,10 @@ a paused clock, or resuming a running one, changes nothing.
 While it's paused, every other request works as usual, at the second where the clock stands. A rotor
 that's paused at speed is still turning. The limits on a `WAIT` and on connections stay in real
 seconds.
+
+`STEP` plays 1 to 86,400 seconds without waiting for real time, and leaves the clock paused. The
+reply is `OK elapsed`, and then what `STATUS` shows. No other caller's request is carried out, or
+sees the machine, partway through a step.
 
 ## The machine
 - **Balance.** There are four buckets of four slots. A is opposite C, and B is opposite D. Opposing

@@ -5,8 +5,9 @@ import cli
 import net
 import tasks
 import server/listener
+import server/mailbox
 import ./machine { Centrifuge }
-import ./pace { TimeScale }
+import ./pace { Steps, TimeScale }
 import ./places { Places, Roster }
 import ./talk
 
@@ -20,6 +21,7 @@ data Options is cli.Cli {
 fn main() {
   Options { listen: address, time_scale, paused } = cli.read<Options>("centrifuge")
   with Centrifuge = machine.new(is_paused: paused),
+      Steps = mailbox.new(),
       Places = Roster(talk.options.effective_max_connections()) {
     has_listened = listener.serve(
       address.host,
@@ -28,7 +30,7 @@ fn main() {
       port => Console.line("listening on {address.line_with_port(port)}"),
       connection => talk.handle_connection(edit connection),
       talk.send_goodbye,
-      background: () => pace.keep_time(time_scale),
+      background: () => pace.drive_clock(time_scale),
     )
     if not has_listened { tasks.quit(1) }
   }

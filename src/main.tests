@@ -605,3 +605,66 @@ test "a paused server shuts down as promptly as a running one" with scenarios {
     if is_waiting { expect send("dashboard", "") == "OK a waiting\n" }
   })
 }
+
+// ## Stepping
+
+const add_a = "ADD a 12.0 1000 5 urgent"
+
+test "a sag goes by stepped seconds, however the steps are split" with scenarios {
+  splits: List<List<Int>> = [[4, 12], [16], List.filled(16, 1)]
+  split = splits[each(0..3)]
+  with_paused_server(1000, () => {
+    expect ask(add_a) == "OK"
+    expect ask("STEP 26").starts_with("OK elapsed spinning time=26 ")
+    expect ask("SAG 4") == "OK"
+    replies = split.map(seconds => ask("STEP {seconds}"))
+    if split[0] == 4 {
+      expect replies[0]
+        == "OK elapsed spinning time=30 run=1 lid=closed rpm=800 queued=0 finished=0"
+    }
+
+    expect replies.last() == "OK elapsed idle time=42 run=1 lid=closed rpm=0 queued=0 finished=1"
+    expect ask("CLOCK") == "OK paused time=42"
+  })
+}
+
+test "a running clock can't be stepped" with scenarios {
+  with_server(() => {
+    expect ask("STEP 5") == "ERR not_paused"
+    expect ask("CLOCK") == "OK running time=0"
+  })
+}
+
+// A write takes 100 ms or so here, which is one more of the machine's seconds.
+test "a resumed clock makes up for neither a pause nor a step" with scenarios {
+  with_paused_server(10, () => {
+    wait(2s)
+    expect ask("RESUME") == "OK running time=0"
+    wait(1s)
+    first = time_in(ask("PAUSE"))
+    expect 10 <= first <= 12
+
+    expect ask("STEP 5000").starts_with("OK elapsed idle time={first + 5_000} ")
+    expect ask("RESUME") == "OK running time={first + 5_000}"
+    wait(1s)
+    paused = ask("PAUSE")
+    expect paused.starts_with("OK paused ") and 5_010 <= time_in(paused) - first <= 5_012
+
+    scenarios.close("lab")
+    wait(1s)
+    expect send("newcomer", "CLOCK\n") == "{paused}\n"
+  })
+}
+
+test "callers that step at once each get a whole step, and nobody sees part of one" with scenarios {
+  with_paused_server(1000, () => {
+    requests = ["STEP 7\n", "STEP 7\n", "STATUS\n"]
+    replies = simulate(
+      only: [],
+      () => tasks.map_index(3, i => exchange("caller-{i}", requests[i].repeat(100), 100, 60s)),
+    )
+    times = (replies[0] + replies[1]).map(reply => time_in(reply.replace("elapsed ", "")))
+    expect times.sorted() == List.filled_by(200, i => 7 * (i + 1))
+    expect replies[2].size == 100 and replies[2].all(reply => time_in(reply) % 7 == 0)
+  })
+}

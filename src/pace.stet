@@ -1,7 +1,11 @@
-// Keeps the machine's clock in step with the real one, except while it's paused.
+// Drives the machine's clock: by the real one while it runs, and by steps while it's paused.
 import shared_state
 import tasks
+import server/mailbox { Mailbox }
 import ./machine { Centrifuge, Machine }
+import ./refusal { Refusal }
+import ./replies
+import ./steps { Step }
 
 // How many of the machine's seconds pass in a real one.
 pub type TimeScale = Int where 1 <= it <= 1_000
@@ -11,6 +15,16 @@ const max_turn = 20ms
 
 // Woken by a RESUME.
 pub const clock_may_run = tasks.Notify.new()
+
+pub shared port Steps = Mailbox<Step, StepReply>
+
+pub type StepReply = played(description: Text) | refused(Refusal)
+
+// Runs until it's canceled. Steps are played here too, and not in their callers' tasks, where a
+// limit on CPU time could cut one short, and a load that failed its check wouldn't stop the server.
+pub fn drive_clock(scale: TimeScale) {
+  tasks.cancel_when(() => keep_time(scale), () => mailbox.serve(Steps, step => play_step(step)))
+}
 
 // Runs until it's canceled. After a late wake it plays the seconds that it missed together, since
 // waiting for busy callers after each one would only put it further behind.
@@ -28,11 +42,7 @@ pub fn keep_time(scale: TimeScale) {
       woke = Clock.monotonic()
     }
 
-    shared_state.change(Centrifuge, (state, tx) => {
-      finished = state.output.size()
-      tick_if_due(edit state, scale, Clock.monotonic())
-      if state.output.size() > finished { tx.wake_all(machine.waits_may_end) }
-    })
+    pass_time(state => tick_if_due(edit state, scale, Clock.monotonic()))
   }
 }
 
@@ -48,4 +58,26 @@ fn next_second_due(state: Machine, scale: TimeScale) -> MonotonicTime? {
 // The clock may have been paused, or even resumed, while `keep_time` slept.
 fn tick_if_due(edit state: Machine, scale: TimeScale, real_time: MonotonicTime) {
   if next_second_due(state, scale) is some(due) and due <= real_time { state.tick() }
+}
+
+// The step and its reply are one change, so no other caller gets in between.
+fn play_step(step: Step) -> StepReply {
+  description = pass_time(state => {
+    steps.play(edit state, step)
+    "elapsed {replies.describe_machine(state)}"
+  }) catch Refusal(refusal) {
+    return :refused(refusal)
+  }
+
+  :played(description)
+}
+
+// Makes a change in which seconds may pass, and wakes the waits if that brought tubes out.
+fn pass_time<R: Owned, E>(play: fn(edit Machine) -> R fails E) -> R {
+  shared_state.change(Centrifuge, (state, tx) => {
+    finished = state.output.size()
+    played = play(edit state)
+    if state.output.size() > finished { tx.wake_all(machine.waits_may_end) }
+    played
+  })
 }

@@ -14,3 +14,4 @@ pub type Refusal =
   | in_rotor      // The tube can't be taken until its run is over.
   | not_running   // There's no spin to abort or to slow.
   | lid_locked    // The rotor is spinning or braking.
+  | not_paused    // Only a paused clock can be stepped.

@@ -1,5 +1,6 @@
 // Parses a line into a request. README.md lists the commands.
 import ./refusal { Refusal }
+import ./steps { Step, StepSeconds }
 import ./tubes { Grams, Recipe, Rpm, Seconds, Tube, TubeId, TubeWeight, Urgency }
 
 pub type Request =
@@ -17,6 +18,7 @@ pub type Request =
   | pause
   | resume
   | clock
+  | step(Step)
 
 pub fn parse(line: [u8]) -> Request {
   // A byte that isn't UTF-8 spoils just the word that it's in.
@@ -41,6 +43,7 @@ pub fn parse(line: [u8]) -> Request {
     ["PAUSE"] => :pause
     ["RESUME"] => :resume
     ["CLOCK"] => :clock
+    ["STEP", seconds] => :step(Step { seconds: parse_step_seconds(seconds) })
     [word, ..] if is_command(word) => fail Refusal.bad_arguments
     else => fail Refusal.unknown_command
   }
@@ -48,7 +51,7 @@ pub fn parse(line: [u8]) -> Request {
 
 fn is_command(word: Str) -> Bool {
   word is "ADD" | "TUBE" | "WAIT" | "TAKE" | "LIST" | "STATUS" | "BUCKETS" | "ABORT" | "SAG"
-    | "OPEN" | "CLOSE" | "PAUSE" | "RESUME" | "CLOCK"
+    | "OPEN" | "CLOSE" | "PAUSE" | "RESUME" | "CLOCK" | "STEP"
 }
 
 fn parse_id(word: Str) -> TubeId { TubeId.of(word) else fail Refusal.bad_id }
@@ -63,4 +66,9 @@ fn parse_rpm(word: Str) -> Rpm {
 fn parse_seconds(word: Str) -> Seconds {
   number = word.parse_digits(10) else fail Refusal.bad_seconds
   Seconds.of(number) else fail Refusal.bad_seconds
+}
+
+fn parse_step_seconds(word: Str) -> StepSeconds {
+  number = word.parse_digits(10) else fail Refusal.bad_seconds
+  StepSeconds.of(number) else fail Refusal.bad_seconds
 }

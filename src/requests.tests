@@ -20,6 +20,8 @@ expect parse("ADD a 12 3000 {each("0", "7201", "-1")} routine") fails :bad_secon
 expect parse("ADD a 12 3000 600 soon") fails :bad_urgency
 expect parse(each("ADD a 12", "TUBE", "TUBE a b")) fails :bad_arguments
 expect parse(each("PAUSE 5", "RESUME 5", "CLOCK 5")) fails :bad_arguments
+expect parse("STEP {each(1, 7_201, 86_400)}") is :step(_)
+expect parse("STEP {each("0", "86401", "-1", "1.5", "99999999999999999999")}") fails :bad_seconds
 expect parse(each("", "tube a", "SPIN")) fails :unknown_command
 
 test "no line makes the parser panic" (line: List<u8>) {

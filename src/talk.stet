@@ -2,8 +2,9 @@
 import net
 import shared_state
 import server/listener
+import server/mailbox
 import ./machine { Centrifuge, Machine, Report }
-import ./pace
+import ./pace { Steps }
 import ./places { Place, Places }
 import ./refusal { Refusal }
 import ./replies
@@ -73,6 +74,16 @@ fn respond(edit connection: listener.Connection, edit place: Place, request: Req
       "OK {replies.describe_clock(state)}"
     })
     :clock => "OK {shared_state.read(Centrifuge, replies.describe_clock)}"
+    :step(step) => {
+      connection.flush()
+
+      // The call only fails if the server is stopping.
+      reply = mailbox.call(Steps, step) catch _ { fail listener.EndReason.draining }
+      match reply {
+        :played(description) => "OK {description}"
+        :refused(refusal) => fail refusal
+      }
+    }
   }
 }
 
