@@ -60,11 +60,13 @@ was done. A listing is `OK n`, followed by n lines.
 | `PAUSE` | Stops the clock, and shows it | |
 | `RESUME` | Starts the clock, and shows it | |
 | `STEP seconds` | Plays that many of a paused machine's seconds at once | `not_paused` |
+| `STEP seconds PHASE name` | The same, but stops once `STATUS` would show that phase | `bad_phase`, `not_paused` |
+| `STEP seconds TUBE id` | The same, but stops once that tube is unloaded, spun or not | `not_paused`, `no_such_tube` |
 
 An id is 1 to 32 letters, digits, `-` or `_`. Grams are 5.0 to 25.0, in tenths, rpm is 100 to 10,000,
-and seconds are 1 to 7,200. Anything else gets `bad_id`, `bad_weight`, `bad_rpm`, `bad_seconds`,
-`bad_urgency` or `bad_arguments`. The connection is closed after `unknown_command`, `line_too_long`
-and `server_full`.
+and seconds are 1 to 7,200, or to 86,400 in a `STEP`. Anything else gets `bad_id`, `bad_weight`,
+`bad_rpm`, `bad_seconds`, `bad_urgency` or `bad_arguments`. The connection is closed after
+`unknown_command`, `line_too_long` and `server_full`.
 
 The number of callers that may be connected at once is a little under half of the process's hard
 limit on open files (`ulimit -Hn`): 448 for a limit of 1,024, and 1,984 for 4,096. It's lower if
@@ -95,9 +97,14 @@ While it's paused, every other request works as usual, at the second where the c
 that's paused at speed is still turning. The limits on a `WAIT` and on connections stay in real
 seconds.
 
-`STEP` plays 1 to 86,400 seconds without waiting for real time, and leaves the clock paused. The
-reply is `OK elapsed`, and then what `STATUS` shows. No other caller's request is carried out, or
-sees the machine, partway through a step.
+`STEP` plays its seconds without waiting for real time, and leaves the clock paused. The reply is
+`OK`, a word, and then what `STATUS` shows. The word is `reached` if the step has a goal and it's
+met, even in the last second allowed, and otherwise `elapsed`. If the goal is met already, no time
+passes. When one run begins in the second that the last one ends, there's no `idle` between them. A
+step's words are checked first, then that the clock is paused, and last that its tube is there.
+
+No other caller's request is carried out, or sees the machine, partway through a step. A `WAIT` whose
+tube is unloaded in a step is answered as that step ends.
 
 ## The machine
 - **Balance.** There are four buckets of four slots. A is opposite C, and B is opposite D. Opposing

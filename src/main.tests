@@ -628,10 +628,21 @@ test "a sag goes by stepped seconds, however the steps are split" with scenarios
   })
 }
 
-test "a running clock can't be stepped" with scenarios {
+test "a step's words are checked first, then the clock, and then its tube" with scenarios {
   with_server(() => {
-    expect ask("STEP 5") == "ERR not_paused"
     expect ask("CLOCK") == "OK running time=0"
+    for request in ["STEP 5", "STEP 5 TUBE a"] { expect ask(request) == "ERR not_paused" }
+    for request in ["STEP 0", "STEP 86401"] { expect ask(request) == "ERR bad_seconds" }
+    expect ask("STEP 5 PHASE asleep") == "ERR bad_phase"
+    expect ask("STEP 5 TUBE a!") == "ERR bad_id"
+    for request in ["STEP", "STEP 5 TUBE", "STEP 5 LID open", "PAUSE 5"] {
+      expect ask(request) == "ERR bad_arguments"
+    }
+
+    paused = ask("PAUSE")
+    expect paused == "OK paused time=1"
+    expect ask("STEP 5 TUBE a") == "ERR no_such_tube"
+    expect ask("CLOCK") == paused
   })
 }
 
@@ -666,5 +677,90 @@ test "callers that step at once each get a whole step, and nobody sees part of o
     times = (replies[0] + replies[1]).map(reply => time_in(reply.replace("elapsed ", "")))
     expect times.sorted() == List.filled_by(200, i => 7 * (i + 1))
     expect replies[2].size == 100 and replies[2].all(reply => time_in(reply) % 7 == 0)
+  })
+}
+
+test "a step stops at its goal, and plays nothing if that's already met" with scenarios {
+  with_paused_server(1000, () => {
+    wait(200ms)
+    expect ask("CLOCK") == "OK paused time=0"
+    expect ask(add_a) == "OK"
+    expect ask("STEP 14") == "OK elapsed idle time=14 run=0 lid=closed rpm=0 queued=1 finished=0"
+    expect ask("STEP 1") == "OK elapsed loading time=15 run=1 lid=open rpm=0 queued=0 finished=0"
+    for _ in 0..2 {
+      expect ask("STEP 100 PHASE spinning")
+        == "OK reached spinning time=19 run=1 lid=closed rpm=0 queued=0 finished=0"
+    }
+
+    expect ask("STEP 17 TUBE a")
+      == "OK elapsed unloading time=36 run=1 lid=open rpm=0 queued=0 finished=0"
+    for request in ["STEP 1 TUBE a", "STEP 9 TUBE a"] {
+      expect ask(request) == "OK reached idle time=37 run=1 lid=closed rpm=0 queued=0 finished=1"
+    }
+  })
+}
+
+test "a stepped ABORT comes at the same second, at any scale and any pace" with scenarios {
+  sleep = each(0s, 1500ms)
+  session = [
+    ("ADD a 12.0 3000 600 urgent", "OK"),
+    ("STEP 99", "OK elapsed spinning time=99 run=1 lid=closed rpm=3000 queued=0 finished=0"),
+    ("OPEN", "ERR lid_locked"),
+    ("ABORT", "OK"),
+    ("STEP 600 TUBE a", "OK reached idle time=115 run=1 lid=closed rpm=0 queued=0 finished=1"),
+    ("TUBE a", "OK a interrupted run=1 bucket=A at_speed=65/600"),
+  ]
+  with_paused_server(each(1, 1000), () => {
+    for (request, reply) in session {
+      expect ask(request) == reply
+      wait(sleep)
+    }
+  })
+}
+
+test "there's no idle between runs that meet, and stepping them is like running" with scenarios {
+  is_stepped = each(true, false)
+  with_paused_server(1000, () => {
+    expect ask("{add_a}\nADD b 12.0 2000 10 urgent") == "OK\nOK"
+    if is_stepped {
+      expect ask("STEP 20").starts_with("OK elapsed spinning time=20 ")
+      expect ask("STEP 600 PHASE idle")
+        == "OK reached idle time=73 run=2 lid=closed rpm=0 queued=0 finished=2"
+    } else {
+      expect ask("RESUME") == "OK running time=0"
+      expect ask("WAIT b 5") == "OK b spun run=2 bucket=A at_speed=10/10"
+    }
+
+    expect ask("LIST") == """
+      OK 2
+      a spun run=1 bucket=A at_speed=5/5
+      b spun run=2 bucket=A at_speed=10/10
+      """
+  })
+}
+
+test "a wait keeps to real seconds, and hears of a tube that's stepped out" with scenarios {
+  with_paused_server(1000, () => {
+    present_a_under_held_lid()
+    expect ask("STEP 86400 TUBE a")
+      == "OK elapsed idle time=86400 run=0 lid=held rpm=0 queued=1 finished=0"
+    expect exchange("dashboard", "WAIT a 1\n", 1, 990ms) == []
+    expect exchange("dashboard", "", 1, 20ms) == ["OK a waiting"]
+
+    begin_wait("dashboard", "WAIT a 30\n")
+    expect exchange("lab", "CLOSE\nSTEP 3600\nTAKE a\n", 3)
+      == ["OK", "OK elapsed idle time=90000 run=1 lid=closed rpm=0 queued=0 finished=1", a_spun]
+    expect exchange("dashboard", "", 1, 1ms) == [a_spun]
+  })
+}
+
+// A TAKE wakes the waits too, so this test has none.
+test "a wait is answered as the step that unloads its tube ends" with scenarios {
+  step = each("STEP 37", "STEP 3600", "STEP 60 TUBE a")
+  with_paused_server(1000, () => {
+    expect ask(add_a) == "OK"
+    begin_wait("dashboard", "WAIT a 30\n")
+    expect ask(step).ends_with(" finished=1")
+    expect exchange("dashboard", "", 1, 1ms) == [a_spun]
   })
 }

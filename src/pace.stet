@@ -63,8 +63,8 @@ fn tick_if_due(edit state: Machine, scale: TimeScale, real_time: MonotonicTime) 
 // The step and its reply are one change, so no other caller gets in between.
 fn play_step(step: Step) -> StepReply {
   description = pass_time(state => {
-    steps.play(edit state, step)
-    "elapsed {replies.describe_machine(state)}"
+    ending = steps.play(edit state, step)
+    "{ending.name} {replies.describe_machine(state)}"
   }) catch Refusal(refusal) {
     return :refused(refusal)
   }

@@ -7,6 +7,7 @@ pub type Refusal =
   | bad_rpm
   | bad_seconds
   | bad_urgency
+  | bad_phase
   | duplicate_id  // A tube with that id is still in the machine.
   | no_such_tube
   | queue_full

@@ -1,4 +1,5 @@
 // Parses a line into a request. README.md lists the commands.
+import ./cycle { Phase }
 import ./refusal { Refusal }
 import ./steps { Step, StepSeconds }
 import ./tubes { Grams, Recipe, Rpm, Seconds, Tube, TubeId, TubeWeight, Urgency }
@@ -44,6 +45,12 @@ pub fn parse(line: [u8]) -> Request {
     ["RESUME"] => :resume
     ["CLOCK"] => :clock
     ["STEP", seconds] => :step(Step { seconds: parse_step_seconds(seconds) })
+    ["STEP", seconds, "PHASE", name] => :step(Step {
+      seconds: parse_step_seconds(seconds),
+      goal: :phase(Phase.from_name(name) else fail Refusal.bad_phase),
+    })
+    ["STEP", seconds, "TUBE", id] =>
+      :step(Step { seconds: parse_step_seconds(seconds), goal: :tube(parse_id(id)) })
     [word, ..] if is_command(word) => fail Refusal.bad_arguments
     else => fail Refusal.unknown_command
   }

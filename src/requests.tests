@@ -22,6 +22,8 @@ expect parse(each("ADD a 12", "TUBE", "TUBE a b")) fails :bad_arguments
 expect parse(each("PAUSE 5", "RESUME 5", "CLOCK 5")) fails :bad_arguments
 expect parse("STEP {each(1, 7_201, 86_400)}") is :step(_)
 expect parse("STEP {each("0", "86401", "-1", "1.5", "99999999999999999999")}") fails :bad_seconds
+expect parse("STEP 0 {each("PHASE asleep", "TUBE a!")}") fails :bad_seconds
+expect parse(each("STEP 0 LID open", "STEP 5 phase idle", "STEP 5 TUBE a b")) fails :bad_arguments
 expect parse(each("", "tube a", "SPIN")) fails :unknown_command
 
 test "no line makes the parser panic" (line: List<u8>) {
