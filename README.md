@@ -106,6 +106,24 @@ step's words are checked first, then that the clock is paused, and last that its
 No other caller's request is carried out, or sees the machine, partway through a step. A `WAIT` whose
 tube is unloaded in a step is answered as that step ends.
 
+So one caller's script gets the same replies every time, at any time scale, if the server is started
+paused and never resumed. This one aborts a spin after exactly 65 seconds at speed:
+
+    tmp/main --listen 127.0.0.1:9000 --paused
+
+    > ADD a 12.0 3000 600 urgent
+    OK
+    > STEP 100 PHASE spinning
+    OK reached spinning time=19 run=1 lid=closed rpm=0 queued=0 finished=0
+    > STEP 80
+    OK elapsed spinning time=99 run=1 lid=closed rpm=3000 queued=0 finished=0
+    > ABORT
+    OK
+    > STEP 600 TUBE a
+    OK reached idle time=115 run=1 lid=closed rpm=0 queued=0 finished=1
+    > TUBE a
+    OK a interrupted run=1 bucket=A at_speed=65/600
+
 ## The machine
 - **Balance.** There are four buckets of four slots. A is opposite C, and B is opposite D. Opposing
   buckets may differ by 1.0 g. Dummies weigh 6, 8, … 20 g, and a pair of buckets gets two at most.

@@ -764,3 +764,67 @@ test "a wait is answered as the step that unloads its tube ends" with scenarios 
     expect exchange("dashboard", "", 1, 1ms) == [a_spun]
   })
 }
+
+// Some requests, and how many of the machine's seconds pass after them.
+data Turn { requests: Text, seconds: Int }
+
+fn draw_turn(edit rng: random.Rng) -> Turn {
+  var requests = ""
+  for _ in 0..rng.below(4) {
+    id = "t{rng.below(5)}"
+    requests.add(match rng.below(10) {
+      0..=3 => "ADD {id} {5 + rng.below(20)} 600 {1 + rng.below(2)} urgent\n"
+      4 => "TAKE {id}\n"
+      5 => "ABORT\n"
+      6 => "SAG 3\n"
+      7 => "OPEN\n"
+      else => "CLOSE\n"
+    })
+  }
+
+  Turn { requests: "{requests}STATUS\nBUCKETS\nLIST", seconds: 1 + rng.below(12) }
+}
+
+test "a script gets the same replies stepped as running, however its steps are split" (
+  seed: u64,
+  scale: TimeScale,
+) with scenarios {
+  var rng = random.new(seed), turns = List<Turn>(), running = List<Text>()
+  for _ in 0..12 { turns.push(draw_turn(edit rng)) }
+
+  with_paused_server(1, () => {
+    // Each turn comes partway through its second.
+    var due = checkpoint().at + 300
+    expect ask("RESUME") == "OK running time=0"
+    for turn in turns {
+      wait((due - checkpoint().at) * 1ms)
+      running.push(ask(turn.requests))
+      due += turn.seconds * 1_000
+    }
+  })
+
+  with_paused_server(scale, () => {
+    for at, turn in turns {
+      expect ask(turn.requests) == running[at]
+      var left = turn.seconds
+      while left > 0 {
+        seconds = 1 + rng.below(left)
+        expect ask("STEP {seconds}").starts_with("OK elapsed ")
+        left -= seconds
+      }
+    }
+  })
+}
+
+const readme: [u8] = embed "../README.md"
+
+test "the stepped test in README.md runs exactly as shown" with scenarios {
+  (_, rest) = readme.utf8_lossy().cut_text("--paused\n\n    > ")
+  (session, _) = (rest else panic("README.md has a stepped test")).cut_text("\n\n")
+  with_paused_server(1, () => {
+    for turn in session.split_text("\n    > ") {
+      [request, reply] = turn.lines() else panic("each request has one line of reply")
+      expect ask(request) == reply.trim()
+    }
+  })
+}
