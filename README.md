@@ -63,10 +63,10 @@ was done. A listing is `OK n`, followed by n lines.
 | `STEP seconds PHASE name` | The same, but stops once `STATUS` would show that phase | `bad_phase`, `not_paused` |
 | `STEP seconds TUBE id` | The same, but stops once that tube is unloaded, spun or not | `not_paused`, `no_such_tube` |
 
-An id is 1 to 32 letters, digits, `-` or `_`. Grams are 5.0 to 25.0, in tenths, rpm is 100 to 10,000,
-and seconds are 1 to 7,200, or to 86,400 in a `STEP`. Anything else gets `bad_id`, `bad_weight`,
-`bad_rpm`, `bad_seconds`, `bad_urgency` or `bad_arguments`. The connection is closed after
-`unknown_command`, `line_too_long` and `server_full`.
+An id is 1 to 32 letters, digits, `-` or `_`. Grams are 5.0 to 25.0, in tenths, rpm is 100 to
+10,000, and seconds are 1 to 7,200, or to 86,400 in a `STEP`. Anything else gets `bad_id`,
+`bad_weight`, `bad_rpm`, `bad_seconds`, `bad_urgency` or `bad_arguments`. The connection is closed
+after `unknown_command`, `line_too_long` and `server_full`.
 
 The number of callers that may be connected at once is a little under half of the process's hard
 limit on open files (`ulimit -Hn`): 448 for a limit of 1,024, and 1,984 for 4,096. It's lower if
@@ -103,8 +103,9 @@ met, even in the last second allowed, and otherwise `elapsed`. If the goal is me
 passes. When one run begins in the second that the last one ends, there's no `idle` between them. A
 step's words are checked first, then that the clock is paused, and last that its tube is there.
 
-No other caller's request is carried out, or sees the machine, partway through a step. A `WAIT` whose
-tube is unloaded in a step is answered as that step ends.
+No other caller's request is carried out, or sees the machine, partway through a step. A step
+usually takes milliseconds, but can take about a second over a full queue that's hard to balance. A
+`WAIT` whose tube is unloaded in a step is answered as that step ends.
 
 So one caller's script gets the same replies every time, at any time scale, if the server is started
 paused and never resumed. This one aborts a spin after exactly 65 seconds at speed:
@@ -139,7 +140,7 @@ paused and never resumed. This one aborts a spin after exactly 65 seconds at spe
   power, and loses 250 when braking or 50 when coasting.
 
 ## What's proved, and what's tested
-These are proved of the machine's state, whatever callers do:
+These are proved of the machine's state, whatever callers do, in stepped seconds as in running ones:
 - **The lid** is closed whenever the rotor turns, and the rotor never stops faster than its brake
   can stop it.
 - **Balance and recipes.** The rotor only turns with opposing buckets within 1.0 g, and with tubes
@@ -154,12 +155,16 @@ These are proved of the machine's state, whatever callers do:
 - **A wait** follows the tube that it began with. Once that's unloaded, the machine has its last
   report for the wait, whatever other callers do. If it's taken from the queue, the wait never gets
   a report. A taken tube's report is dropped once its waits have all been ended.
-- **No tube waits for ever,** unless callers keep holding the lid or cutting the power:
+- **No tube waits for ever,** unless callers keep holding the lid, cutting the power or pausing:
   - Unless the lid is held, no second ends with the machine idle and a tube past its 15 s or 300 s.
   - Every run comes to an end.
   - If an urgent tube finds n urgent ones in the queue, at most 1.5n + 1 runs begin without it.
   - If a routine tube finds n routine ones, at most 3n + 2 runs begin without it after its 300 s.
   - The oldest urgent tube only misses a run for a routine tube that two runs really left behind.
+- **A paused clock** moves only by steps, and never goes back. A step plays all the seconds that it
+  asks for and no more, unless it stops at the first in which its goal is met. It says `reached`
+  exactly when its goal is met. It's refused only if the clock is running or its tube isn't there,
+  and then it changes nothing. Pausing and resuming change nothing but whether the clock runs.
 
 **Checked at run time.** The planner that proposes a layout isn't proved. Its layout is checked for
 every run, and it's proved that no load gets round that check. If the check failed, or the planner
@@ -170,19 +175,22 @@ it's worded, and go by the machine's own clock. So these are left to tests:
 - reading requests, wording replies, gathering `LIST`, and the run and bucket that a report names
 - waking a `WAIT` on time, replying with the report that the machine has for it, and ending it
   however its connection ends
-- keeping the machine's clock in step with the real one, and the exact length of each phase
+- keeping the machine's clock in step with the real one, after a `RESUME` too, and the exact length
+  of each phase
+- that a script gets the same replies stepped as running, however its steps are split, and that no
+  caller sees part of a step
 - that the planner always finds a load (any twelve tubes fit), with the most tubes and the fewest
   dummies
 - that a full batch starts at once, and the order in which tubes join a run
 - that a tube is only `interrupted` after an `ABORT`
 - the limit on callers, making room for new ones, and the closing of silent connections
 
-The tests include random days under an observer that keeps its own books, plain models of the queue
-and the planner, callers that race, and the built server filled with tubes and with callers.
+The tests include random days under an observer that keeps its own books, plain models of the queue,
+the planner and a step, callers that race, and the built server filled with tubes and with callers.
 
 ## The files
 In src/, loads.stet and rotor.stet hold the safety rules. planner.stet balances a batch,
 batching.stet chooses it, and cycle.stet runs it. machine.stet joins those, and pace.stet drives its
-clock. requests.stet, replies.stet and talk.stet are the protocol, waits.stet keeps a taken tube's
-report for those who were waiting, and places.stet counts the callers. src/proofs/batching.stet has
-the lemmas behind the limits on waiting.
+clock, with steps.stet while it's paused. requests.stet, replies.stet and talk.stet are the
+protocol, waits.stet keeps a taken tube's report for those who were waiting, and places.stet counts
+the callers. src/proofs/batching.stet has the lemmas behind the limits on waiting.

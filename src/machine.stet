@@ -120,8 +120,9 @@ pub type Machine {
     @run > old @run or @cycle.most_seconds_left() <= old @cycle.most_seconds_left()
   }
 
-  // No request moves the clock.
+  // Only a tick moves the clock, and only PAUSE and RESUME stop or start it.
   claim every method except [tick, advance_run] { @now == old @now }
+  claim every method except [pause, resume] { @running_since == old @running_since }
 
   // The rotor goes by the machine's clock. Nothing stops it faster than its brake can, and it
   // counts no time but a second that began and ended at the speed of the load that's still in it.
@@ -338,9 +339,16 @@ pub fn Machine.release_lid(edit self) {
 
 pub fn Machine.is_paused(self) -> Bool { @running_since is none }
 
-pub fn Machine.pause(edit self) { @running_since = none }
+pub fn Machine.pause(edit self) {
+  claim identical(self, Machine { ..old self, running_since: none })
+
+  @running_since = none
+}
 
 pub fn Machine.resume(edit self, real_time: MonotonicTime) {
+  claim identical(self, Machine { ..old self, running_since: @running_since })
+  claim @running_since == (old @running_since else Start { real_time, machine_time: @now })
+
   if @is_paused() { @running_since = Start { real_time, machine_time: @now } }
 }
 

@@ -9,7 +9,11 @@ import server/mailbox
 import ./machine { Centrifuge }
 import ./pace { Steps, TimeScale }
 import ./places { Places, Roster }
+import ./steps
 import ./talk
+
+// Nothing moves the machine's clock but the real one and a step.
+claim never uses machine.Machine.tick except [pace.tick_if_due, steps.play]
 
 data Options is cli.Cli {
   listen: net.Address,        // where callers connect

@@ -57,6 +57,9 @@ fn next_second_due(state: Machine, scale: TimeScale) -> MonotonicTime? {
 
 // The clock may have been paused, or even resumed, while `keep_time` slept.
 fn tick_if_due(edit state: Machine, scale: TimeScale, real_time: MonotonicTime) {
+  claim if (old state).is_paused() { identical(state, old state) }
+  claim state.now >= old state.now
+
   if next_second_due(state, scale) is some(due) and due <= real_time { state.tick() }
 }
 
