@@ -87,6 +87,22 @@ test "a clock that's paused while it's behind never makes up those seconds" {
 }
 
 // A short pause is over before `keep_time` has woken for the second that it interrupted.
+test "the second that a short pause interrupted begins again" {
+  tasks.cancel_when(
+    () => {
+      _ = tasks.sleep(600ms)
+      pause()
+      _ = tasks.sleep(each(0ms, 100ms))
+      resume()
+      _ = tasks.sleep(999ms)
+      expect machine_time() == 0
+      _ = tasks.sleep(2ms)
+      expect machine_time() == 1
+    },
+    () => keep_time(1),
+  )
+}
+
 test "a resumed clock begins with a whole second, and then keeps to its scale" (
   scale: TimeScale,
   pauses: [(BusyMs, BusyMs)],
