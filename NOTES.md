@@ -1,14 +1,22 @@
 # Notes
 
 ## Open questions
-None.
+1. **What should a `REWEIGH` do if the load that's going in can't be balanced with it?** The ticket
+   has it work for any tube that's being loaded, and keeps that tube in its bucket. But a full
+   bucket has no slot for a dummy, and rule 1 comes first. So for now it gets `ERR unbalanced`,
+   which the ticket doesn't list, and nothing changes. The run then goes ahead on the old weight,
+   unless the caller sends `ABORT`. The machine could instead end the run itself, or move the other
+   tubes.
+2. **Should changing dummies for a `REWEIGH` take the arm time?** For now it takes none, so that
+   corrections can't keep a run from starting.
 
 ## Rules that must always hold
 1. The rotor never turns with opposing buckets outside the weight tolerance.
 2. The lid is never open while the rotor turns.
 3. Tubes with different recipes never share a run.
 4. A tube is called spun only if it had its recipe's whole time at full speed.
-5. No tube is lost, altered, or in two places at once.
+5. No tube is lost or in two places at once. Only an accepted `REWEIGH` alters one, and it changes
+   only the weight of the tube that it names.
 6. An urgent tube waits 15 of the machine's seconds at most for a batch to fill, and urgent tubes
    can't keep a routine one waiting for ever.
 7. Everyone who is waiting for a tube when it comes out gets the same report, whatever other callers
@@ -23,6 +31,7 @@ None.
     at any time scale.
 12. A paused clock moves only by steps, and never further than a step asks. It never goes back.
 13. No other caller's request is carried out, or sees the machine, partway through a step.
+14. A correction never costs a tube its place in the queue, or the time that it has waited.
 
 ## Other rules
 The owner has settled these:
@@ -41,6 +50,9 @@ These were chosen here:
 - A step that has begun is played to its end, even if its caller hangs up or the server is told to
   stop. Everything else waits for it, including a `WAIT` whose real seconds run out meanwhile.
 - A batch is fixed once loading begins. A tube that comes later waits, even if it's urgent.
+- A `REWEIGH` moves no tube, whether it's the one named or another. If the load still balances, its
+  dummies stay, even if fewer would now do.
+- A corrected routine tube keeps its count of the runs that have left it behind.
 - Any caller can `CLOSE` a held lid, and it stays held when the caller who opened it disconnects.
 - The lid stays locked even if a sag has brought the rotor to rest. `ABORT` frees it.
 - A second `SAG` can lengthen the one in progress, but not shorten it. A sag ends with its run.
