@@ -5,7 +5,7 @@ part proofs/batching
 import ./loads { capacity, Load }
 import ./planner
 import ./refusal { Refusal }
-import ./tubes { Recipe, Tube }
+import ./tubes { Recipe, Tube, TubeWeight }
 
 // Every change to the queue copies it, so measure before you raise this.
 const max_queued = 1_000
@@ -121,6 +121,13 @@ pub fn Queue.remove(edit self, id: Str) {
   if @oldest_routine() is some(oldest) and oldest.tube.id == id { @passes = 0 }
   proof all_move_up(@entries, entry => entry.tube.id != id)
   @entries.retain(entry => entry.tube.id != id)
+}
+
+pub fn Queue.reweigh(edit self, id: Str, weight: TubeWeight) {
+  proved require @has(id)
+
+  at = @entries.find_where(entry => entry.tube.id == id) else panic("the tube is queued")
+  @entries[at].tube.weight = weight
 }
 
 // Removes the next run's tubes and returns their load, unless it's better to go on waiting.

@@ -107,6 +107,12 @@ test "taking another tube doesn't cost a routine tube the run that it's owed" {
   expect queue.next_ids(600) == "slow"
 }
 
+test "a correction doesn't cost a routine tube the run that it's owed" {
+  var queue = queue_that_owes_a_run()
+  queue.reweigh(each("slow", "rush2"), 20.0)
+  expect queue.next_ids(300) == "slow"
+}
+
 test "the queue holds a thousand tubes" {
   var queue = Queue()
   for i in 0..1_000 { queue.present("t{i}", serum, :routine) }

@@ -8,7 +8,7 @@ import ./cycle { Cycle, Unloaded }
 import ./loads { Bucket, Seat }
 import ./refusal { Refusal }
 import ./rotor { Rotor }
-import ./tubes { Seconds, Tube }
+import ./tubes { Seconds, Tube, TubeWeight }
 import ./waits { Ticket, Waits }
 
 const max_tubes = 10_000
@@ -48,8 +48,9 @@ pub type Machine {
     if @output.get(id) is some(spin) { spin.tube.id == id }
   }
 
-  // Every tube is one that a caller presented, with the same weight, recipe and urgency.
-  claim every method except [add] {
+  // Every tube is one that a caller presented, with the same weight, recipe and urgency, unless
+  // its weight was corrected. `reweigh` says what that changes.
+  claim every method except [add, reweigh] {
     every tube: Tube {
       if @holds(tube) { (old self).holds(tube) }
     }
@@ -102,8 +103,8 @@ pub type Machine {
     }
   }
 
-  // No queued tube has its wait started again.
-  claim every method except [add] {
+  // No queued tube has its wait started again. `reweigh` says so too, in its own terms.
+  claim every method except [add, reweigh] {
     every entry in @queue.entries { (old @queue.entries).has(entry) }
   }
 
@@ -278,6 +279,33 @@ pub fn Machine.add(edit self, tube: Tube) {
   @queue.edit_value(queue => queue.add(tube, @now))
   @serials.put(tube.id, @presented)
   @presented += 1
+}
+
+// Corrects the weight of a tube whose spin hasn't begun.
+pub fn Machine.reweigh(edit self, id: Str, weight: TubeWeight) {
+  claim if fails { identical(self, old self) }
+
+  // Only the named tube changes, and only in its weight.
+  claim if succeeds {
+    (old self).report(id) is some(before) and every tube: Tube {
+      @holds(tube)
+        == if tube.id == id {
+          tube == Tube { ..before.tube(), weight }
+        } else {
+          (old self).holds(tube)
+        }
+    }
+  }
+
+  // Every queued tube keeps its place, and the time that it has waited.
+  claim @queue.entries.map(entry => (entry.tube.id, entry.arrived))
+    == (old @queue.entries).map(entry => (entry.tube.id, entry.arrived))
+
+  report = @report(id) else fail Refusal.no_such_tube
+  match report {
+    :queued(_) => @queue.edit_value(queue => queue.reweigh(id, weight))
+    :in_rotor(_) | :finished(_) => fail Refusal.too_late
+  }
 }
 
 // Hands a tube back, from the queue or the output rack, and returns its last report.

@@ -828,3 +828,87 @@ test "the stepped test in README.md runs exactly as shown" with scenarios {
     }
   })
 }
+
+// ## Correcting a weight
+
+// Sends requests that each have to get a plain OK.
+fn accept(requests: [Str]) {
+  for request in requests { expect ask(request) == "OK" }
+}
+
+fn step_by(seconds: Int) { expect ask("STEP {seconds}").starts_with("OK elapsed ") }
+
+// A line for each bucket.
+fn buckets() -> List<Text> {
+  lines = ask("BUCKETS").lines().map(line => "{line}")
+  expect lines[0] == "OK 4"
+  lines[1..]
+}
+
+test "a queued tube is loaded by its corrected weight, when it would have been" with scenarios {
+  with_paused_server(1, () => {
+    accept(["ADD a 21.4 1000 5 urgent", "ADD b 12.0 1000 5 urgent"])
+    step_by(10)
+    accept(["REWEIGH a 12.4"])
+    expect ask("STEP 5") == "OK elapsed loading time=15 run=1 lid=open rpm=0 queued=0 finished=0"
+    expect buckets() == ["A 12.4 a=12.4", "B 0.0", "C 12.0 b=12.0", "D 0.0"]
+  })
+}
+
+test "a tube that's corrected twice keeps its place in the queue" with scenarios {
+  with_paused_server(1, () => {
+    for i in 1..=17 { accept(["ADD t{i.zero_pad(2)} 12.0 1000 5 routine"]) }
+    accept(["REWEIGH t01 25.0", "REWEIGH t01 12.5"])
+    expect ask("STEP 1") == "OK elapsed loading time=1 run=1 lid=open rpm=0 queued=1 finished=0"
+    expect ask("TUBE t01") == "OK t01 waiting run=1 bucket=A at_speed=0/5"
+    expect ask("TUBE t17") == "OK t17 waiting"
+  })
+}
+
+test "it's too late once a tube's spin has begun, but not for one that's queued" with scenarios {
+  with_paused_server(1, () => {
+    accept([add_a])
+    step_by(19)
+    for grams in ["12.1", "12.0"] { expect ask("REWEIGH a {grams}") == "ERR too_late" }
+    accept(["ADD b 9.0 2000 10 urgent", "REWEIGH b 18.0"])
+    for phase in ["braking", "unloading"] {
+      expect ask("STEP 100 PHASE {phase}").starts_with("OK reached {phase} ")
+      expect ask("REWEIGH a 12.1") == "ERR too_late"
+    }
+
+    expect ask("STEP 100 TUBE a")
+      == "OK reached loading time=37 run=2 lid=open rpm=0 queued=0 finished=1"
+    expect ask("REWEIGH a 12.1") == "ERR too_late"
+    expect buckets() == ["A 18.0 b=18.0", "B 0.0", "C 18.0 (dummy)=18.0", "D 0.0"]
+  })
+}
+
+test "a correction doesn't disturb a wait for its tube" with scenarios {
+  with_paused_server(1, () => {
+    accept(["ADD r 12.0 1000 5 routine"])
+    step_by(299)
+    begin_wait("dashboard", "WAIT r 30\n")
+    accept(["REWEIGH r 14.0"])
+    expect send("dashboard", "") == ""
+    expect ask("STEP 100 TUBE r")
+      == "OK reached idle time=322 run=1 lid=closed rpm=0 queued=0 finished=1"
+    expect exchange("dashboard", "", 1) == ["OK r spun run=1 bucket=A at_speed=5/5"]
+  })
+}
+
+test "a correction's words are checked first, and then its tube" with scenarios {
+  with_paused_server(1, () => {
+    accept([add_a])
+    for words in ["a", "a 12.0 urgent"] { expect ask("REWEIGH {words}") == "ERR bad_arguments" }
+    expect ask("REWEIGH a! 99") == "ERR bad_id"
+    for words in ["a 4.9", "a 12.45", "b 25.1"] {
+      expect ask("REWEIGH {words}") == "ERR bad_weight"
+    }
+
+    expect ask("REWEIGH b 12.0") == "ERR no_such_tube"
+    step_by(16)
+    accept(["ABORT"])
+    expect ask("REWEIGH a 12.1") == "ERR too_late"
+    expect buckets()[0] == "A 12.0 a=12.0"
+  })
+}

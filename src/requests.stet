@@ -6,6 +6,7 @@ import ./tubes { Grams, Recipe, Rpm, Seconds, Tube, TubeId, TubeWeight, Urgency 
 
 pub type Request =
   | add(Tube)
+  | reweigh(id: TubeId, weight: TubeWeight)
   | tube(TubeId)
   | wait(id: TubeId, seconds: Seconds)
   | hand_back(TubeId)
@@ -27,10 +28,11 @@ pub fn parse(line: [u8]) -> Request {
   match text.words().list() {
     ["ADD", id, grams, rpm, seconds, urgency] => :add(Tube {
       id: parse_id(id),
-      weight: parse_weight(grams) else fail Refusal.bad_weight,
+      weight: parse_weight(grams),
       recipe: Recipe { rpm: parse_rpm(rpm), seconds: parse_seconds(seconds) },
       urgency: Urgency.from_name(urgency) else fail Refusal.bad_urgency,
     })
+    ["REWEIGH", id, grams] => :reweigh(parse_id(id), parse_weight(grams))
     ["TUBE", id] => :tube(parse_id(id))
     ["WAIT", id, seconds] => :wait(parse_id(id), parse_seconds(seconds))
     ["TAKE", id] => :hand_back(parse_id(id))
@@ -58,12 +60,15 @@ pub fn parse(line: [u8]) -> Request {
 
 fn is_command(word: Str) -> Bool {
   word is "ADD" | "TUBE" | "WAIT" | "TAKE" | "LIST" | "STATUS" | "BUCKETS" | "ABORT" | "SAG"
-    | "OPEN" | "CLOSE" | "PAUSE" | "RESUME" | "CLOCK" | "STEP"
+    | "OPEN" | "CLOSE" | "PAUSE" | "RESUME" | "CLOCK" | "STEP" | "REWEIGH"
 }
 
 fn parse_id(word: Str) -> TubeId { TubeId.of(word) else fail Refusal.bad_id }
 
-fn parse_weight(word: Str) -> TubeWeight? { TubeWeight.of(try Grams.read(word)) }
+fn parse_weight(word: Str) -> TubeWeight {
+  grams = Grams.read(word) else fail Refusal.bad_weight
+  TubeWeight.of(grams) else fail Refusal.bad_weight
+}
 
 fn parse_rpm(word: Str) -> Rpm {
   number = word.parse_digits(10) else fail Refusal.bad_rpm
