@@ -46,7 +46,7 @@ was done. A listing is `OK n`, followed by n lines.
 | Request | What it does | Refusals |
 |-|-|-|
 | `ADD id grams rpm seconds urgency` | Presents a tube. Its recipe is `seconds` at `rpm`, and it's `urgent` or `routine` | `duplicate_id`, `queue_full`, `machine_full` |
-| `REWEIGH id grams` | Corrects the weight of a tube that's queued | `no_such_tube`, `too_late` |
+| `REWEIGH id grams` | Corrects the weight of a tube that's queued or being loaded | `no_such_tube`, `too_late`, `unbalanced` |
 | `TUBE id` | Reports on a tube | `no_such_tube` |
 | `WAIT id seconds` | The same, once the tube has stopped waiting or that many *real* seconds have passed | `no_such_tube` |
 | `TAKE id` | Removes a queued or finished tube, with its last report | `no_such_tube`, `in_rotor` |

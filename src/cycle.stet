@@ -4,7 +4,7 @@ must only panic explicitly
 import ./loads { Load }
 import ./refusal { Refusal }
 import ./rotor { Rotor }
-import ./tubes { Seconds, Tube }
+import ./tubes { Seconds, Tube, TubeWeight }
 
 const arm_seconds_per_item = 2
 
@@ -63,6 +63,16 @@ pub fn Cycle.begin(edit self, load: Load) {
   @phase = :loading
   @arm_seconds_left = arm_seconds(load)
   @sag_seconds_left = 0
+}
+
+// Corrects the weight of a tube that's being loaded. The arm finishes when it would have.
+pub fn Cycle.reweigh(edit self, id: Str, weight: TubeWeight) {
+  proved require @has(id)
+
+  if @phase is not :loading { fail Refusal.too_late }
+  load = @load().reweighed(id, weight) else fail Refusal.unbalanced
+  @rotor.take_out()
+  @rotor.put_in(load)
 }
 
 // Ends the run early. Its tubes still have to be braked and unloaded.

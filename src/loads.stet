@@ -1,6 +1,6 @@
 // What goes into the rotor for one run. Only this module can make a Load, so every one is balanced
 // and has a single recipe, however it was planned.
-import ./tubes { Grams, Recipe, Tube }
+import ./tubes { Grams, Recipe, Tube, TubeWeight }
 
 pub const tolerance: Grams = 1.0
 pub const slots_per_bucket = 4
@@ -58,6 +58,18 @@ pub fn Load.of(batch: [Tube], layout: Layout) -> Load? {
   dummies = layout.dummies
   if not can_face(seats, dummies, :a, :c) or not can_face(seats, dummies, :b, :d) { return none }
   Load { recipe, seats, dummies }
+}
+
+// The same tubes in the same buckets, with one's weight corrected. Returns none unless that's safe
+// to spin.
+pub fn Load.reweighed(self, id: Str, weight: TubeWeight) -> Load? {
+  proved require @has(id)
+
+  var seats = copy @seats
+  at = seats.find_where(seat => seat.tube.id == id) else panic("the tube has a seat")
+  seats[at].tube.weight = weight
+  if not can_face(seats, @dummies, :a, :c) or not can_face(seats, @dummies, :b, :d) { return none }
+  Load { recipe: @recipe, seats, dummies: @dummies }
 }
 
 fn can_face(seats: [Seat], dummies: [Dummy], one: Bucket, other: Bucket) -> Bool {

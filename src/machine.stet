@@ -304,7 +304,8 @@ pub fn Machine.reweigh(edit self, id: Str, weight: TubeWeight) {
   report = @report(id) else fail Refusal.no_such_tube
   match report {
     :queued(_) => @queue.edit_value(queue => queue.reweigh(id, weight))
-    :in_rotor(_) | :finished(_) => fail Refusal.too_late
+    :in_rotor(_) => @cycle.reweigh(id, weight)
+    :finished(_) => fail Refusal.too_late
   }
 }
 

@@ -912,3 +912,65 @@ test "a correction's words are checked first, and then its tube" with scenarios 
     expect buckets()[0] == "A 12.0 a=12.0"
   })
 }
+
+test "a tube can be corrected as it's loaded, and its run takes no longer" with scenarios {
+  with_paused_server(1, () => {
+    accept([add_a])
+    step_by(16)
+    accept(["REWEIGH a 12.4"])
+    expect buckets() == ["A 12.4 a=12.4", "B 0.0", "C 12.0 (dummy)=12.0", "D 0.0"]
+    expect ask("STEP 100 TUBE a")
+      == "OK reached idle time=37 run=1 lid=closed rpm=0 queued=0 finished=1"
+  })
+}
+
+test "a loaded tube can be corrected while the lid is held" with scenarios {
+  with_paused_server(1, () => {
+    accept([add_a])
+    step_by(15)
+    accept(["OPEN"])
+    step_by(60)
+    accept(["REWEIGH a 12.0", "REWEIGH a 11.7", "CLOSE"])
+    expect ask("STEP 1") == "OK elapsed spinning time=76 run=1 lid=closed rpm=0 queued=0 finished=0"
+    expect buckets()[0] == "A 11.7 a=11.7"
+  })
+}
+
+test "corrections work on a running clock, and don't disturb a wait" with scenarios {
+  with_server(() => {
+    accept(["ADD a 20.0 1000 5 urgent", "REWEIGH a 12.0"])
+    begin_wait("dashboard", "WAIT a 60\n")
+    wait(16s)
+    accept(["REWEIGH a 12.4"])
+    expect buckets() == ["A 12.4 a=12.4", "B 0.0", "C 12.0 (dummy)=12.0", "D 0.0"]
+    expect send("dashboard", "") == ""
+    expect exchange("dashboard", "", 1, 30s) == [a_spun]
+  })
+}
+
+// A full rotor has no slot for a dummy.
+fn load_sixteen_tubes() {
+  for i in 0..16 { accept(["ADD t{i} 12.0 1000 5 routine"]) }
+  step_by(1)
+}
+
+test "a correction that can't be balanced is refused, and changes nothing" with scenarios {
+  with_paused_server(1, () => {
+    load_sixteen_tubes()
+    before = ask("STATUS\nBUCKETS\nLIST")
+    for grams in ["13.1", "10.9", "25.0"] { expect ask("REWEIGH t0 {grams}") == "ERR unbalanced" }
+    expect ask("STATUS\nBUCKETS\nLIST") == before
+    accept(["REWEIGH t0 13.0", "REWEIGH t0 11.0"])
+    expect ask("STEP 100 PHASE spinning").starts_with("OK reached spinning time=33 ")
+  })
+}
+
+test "of corrections at once that only balance alone, just one is accepted" with scenarios {
+  with_paused_server(1, () => {
+    load_sixteen_tubes()
+    ids = buckets()[0].words().list()[2..].map(entry => "{entry.cut('=').0}")
+    replies = simulate(only: [], () => tasks.map(ids, id => send(id, "REWEIGH {id} 12.6\n")))
+    expect replies.sorted() == ["ERR unbalanced\n", "ERR unbalanced\n", "ERR unbalanced\n", "OK\n"]
+    expect buckets()[0].starts_with("A 48.6 ")
+  })
+}
