@@ -136,6 +136,12 @@ paused and never resumed. This one aborts a spin after exactly 65 seconds at spe
   The count starts afresh for the next such tube, whether this one was spun or taken.
 - **Who else goes.** The tubes with the lead's recipe line up behind it, urgent ones first, and then
   by age. The run takes as many from the front as can be balanced, with the fewest dummies.
+- **A correction.** After a `REWEIGH`, a tube keeps its place in the queue and the time that it has
+  waited, and a `WAIT` for it carries on. One that's being loaded keeps its run and its bucket. If
+  that leaves its pair of buckets out of balance, they get the fewest dummies that will balance
+  them, and loading ends when it would have. If no dummies will, as in a full rotor, the reply is
+  `ERR unbalanced`. The run then goes ahead on the old weight, so `ABORT` it if it shouldn't. Once
+  loading is over, the reply is `ERR too_late`.
 - **The run** is `loading`, `spinning`, `braking` and `unloading`, and then the machine is `idle`.
   The arm takes 2 s for each tube or dummy, each way. Each second, the rotor gains 200 rpm under
   power, and loses 250 when braking or 50 when coasting.

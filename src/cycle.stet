@@ -2,6 +2,7 @@
 must only panic explicitly
 
 import ./loads { Load }
+import ./planner
 import ./refusal { Refusal }
 import ./rotor { Rotor }
 import ./tubes { Seconds, Tube, TubeWeight }
@@ -70,7 +71,7 @@ pub fn Cycle.reweigh(edit self, id: Str, weight: TubeWeight) {
   proved require @has(id)
 
   if @phase is not :loading { fail Refusal.too_late }
-  load = @load().reweighed(id, weight) else fail Refusal.unbalanced
+  load = planner.rebalance(@load(), id, weight) else fail Refusal.unbalanced
   @rotor.take_out()
   @rotor.put_in(load)
 }

@@ -14,6 +14,13 @@ pub table Bucket | label: Str {
   d              | "D"
 }
 
+pub table opposite(bucket: Bucket) -> Bucket {
+  :a => :c
+  :b => :d
+  :c => :a
+  :d => :b
+}
+
 pub type DummyWeight = Grams where 6.0 <= it <= 20.0
 pub data Dummy { weight: DummyWeight, bucket: Bucket }
 pub data Seat { tube: Tube, bucket: Bucket }
@@ -60,16 +67,16 @@ pub fn Load.of(batch: [Tube], layout: Layout) -> Load? {
   Load { recipe, seats, dummies }
 }
 
-// The same tubes in the same buckets, with one's weight corrected. Returns none unless that's safe
-// to spin.
-pub fn Load.reweighed(self, id: Str, weight: TubeWeight) -> Load? {
+// The same tubes in the same buckets, with one's weight corrected, and with these dummies. Returns
+// none unless that fits the buckets and is safe to spin.
+pub fn Load.reweighed(self, id: Str, weight: TubeWeight, dummies: [Dummy]) -> Load? {
   proved require @has(id)
 
   var seats = copy @seats
   at = seats.find_where(seat => seat.tube.id == id) else panic("the tube has a seat")
   seats[at].tube.weight = weight
-  if not can_face(seats, @dummies, :a, :c) or not can_face(seats, @dummies, :b, :d) { return none }
-  Load { recipe: @recipe, seats, dummies: @dummies }
+  if not can_face(seats, dummies, :a, :c) or not can_face(seats, dummies, :b, :d) { return none }
+  Load { recipe: @recipe, seats, dummies }
 }
 
 fn can_face(seats: [Seat], dummies: [Dummy], one: Bucket, other: Bucket) -> Bool {

@@ -948,6 +948,33 @@ test "corrections work on a running clock, and don't disturb a wait" with scenar
   })
 }
 
+test "a correction that would unbalance the load gets it other dummies" with scenarios {
+  with_paused_server(1, () => {
+    accept([add_a])
+    step_by(18)
+    accept(["REWEIGH a 13.1"])
+    expect buckets() == ["A 13.1 a=13.1", "B 0.0", "C 14.0 (dummy)=14.0", "D 0.0"]
+    accept(["REWEIGH a 25.0"])
+    expect buckets() == ["A 25.0 a=25.0", "B 0.0", "C 24.0 (dummy)=12.0 (dummy)=12.0", "D 0.0"]
+
+    // Loading ends when it would have, and the arm has one more dummy to take out.
+    expect ask("STEP 1").starts_with("OK elapsed spinning time=19 ")
+    expect ask("STEP 100 TUBE a").starts_with("OK reached idle time=39 ")
+    expect ask("TUBE a") == a_spun
+  })
+}
+
+test "tubes that face each other gain and lose a dummy, and keep their buckets" with scenarios {
+  with_paused_server(1, () => {
+    accept([add_a, "ADD b 12.0 1000 5 urgent"])
+    step_by(15)
+    accept(["REWEIGH a 20.0"])
+    expect buckets() == ["A 20.0 b=12.0 (dummy)=8.0", "B 0.0", "C 20.0 a=20.0", "D 0.0"]
+    accept(["REWEIGH b 20.0"])
+    expect buckets() == ["A 20.0 b=20.0", "B 0.0", "C 20.0 a=20.0", "D 0.0"]
+  })
+}
+
 // A full rotor has no slot for a dummy.
 fn load_sixteen_tubes() {
   for i in 0..16 { accept(["ADD t{i} 12.0 1000 5 routine"]) }

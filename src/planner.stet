@@ -1,6 +1,8 @@
 // Decides which bucket each tube goes in, and which dummies go with them. The search is exhaustive,
-// so it finds a layout whenever there is one. It only proposes: `Load.of` checks what it finds.
-import ./loads { Bucket, capacity, Dummy, DummyWeight, Layout, Load, slots_per_bucket, tolerance }
+// so it finds a layout whenever there is one. It only proposes: loads.stet checks what it finds.
+import ./loads {
+  Bucket, capacity, Dummy, DummyWeight, Layout, Load, opposite, slots_per_bucket, tolerance,
+}
 import ./tubes { Grams, Tube, TubeWeight }
 
 // The rack has enough of each for any load. The steps are twice the tolerance, which is what lets
@@ -22,6 +24,33 @@ pub fn plan(line: [Tube]) -> Load {
   panic("one tube can always be balanced")
 }
 
+// Corrects one tube's weight, and moves no tube. If the load no longer balances, that tube's pair
+// of buckets gets the fewest dummies that will do. Returns none if no dummies will.
+pub fn rebalance(load: Load, id: Str, weight: TubeWeight) -> Load? {
+  proved require load.has(id)
+
+  if load.reweighed(id, weight, load.dummies) is some(corrected) { return corrected }
+
+  seat = load.seat_of(id) else panic("the tube has a seat")
+  own = seat.bucket
+  facing = opposite(own)
+  gap = tube_weight_in(load, own) - seat.tube.weight + weight - tube_weight_in(load, facing)
+  (heavy, light) = if gap >= 0.0 { (own, facing) } else { (facing, own) }
+  untouched = load.dummies.filter(dummy => dummy.bucket != own and dummy.bucket != facing)
+
+  // Each of these closes the gap, but the buckets may not have room for it.
+  for way in try ways_by_gap.get(gap.abs().units) {
+    dummies = (copy untouched) + way.placed_in(heavy, light)
+    if load.reweighed(id, weight, dummies) is some(corrected) { return corrected }
+  }
+
+  none
+}
+
+fn tube_weight_in(load: Load, bucket: Bucket) -> Grams {
+  load.seats.filter(seat => seat.bucket == bucket).sum(seat => seat.tube.weight)
+}
+
 // ## Dummies
 
 // The dummies for two opposing buckets, of which one holds the heavier tubes.
@@ -31,6 +60,11 @@ fn Counterweights.size(self) -> Int { @on_heavy.size + @on_light.size }
 
 fn Counterweights.closes(self, gap: Grams) -> Bool {
   (gap + @on_heavy.sum() - @on_light.sum()).abs() <= tolerance
+}
+
+fn Counterweights.placed_in(self, heavy: Bucket, light: Bucket) -> List<Dummy> {
+  @on_heavy.map(weight => Dummy { weight, bucket: heavy })
+    + @on_light.map(weight => Dummy { weight, bucket: light })
 }
 
 // For each gap between two buckets, in tenths of a gram, the ways to close it, with the fewest
@@ -130,6 +164,5 @@ fn place(edit layout: Layout, split: Split, heavy: Bucket, light: Bucket) {
     if ((split.light >> i) & 1) == 1 { layout.buckets[i] = light }
   }
 
-  for weight in split.dummies.on_heavy { layout.dummies.push(Dummy { weight, bucket: heavy }) }
-  for weight in split.dummies.on_light { layout.dummies.push(Dummy { weight, bucket: light }) }
+  layout.dummies.append(split.dummies.placed_in(heavy, light))
 }

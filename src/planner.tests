@@ -146,3 +146,61 @@ test "a long line gets a load of twelve tubes or more, and never a panic" (seed:
   var rng = random.new(seed)
   expect plan_for(random_weights(edit rng, 13 + rng.below(5))).seats.size >= 12
 }
+
+// ## Correcting a weight
+
+test "a tube that's alone can be corrected from any weight to any other" {
+  for before in 50..=250 {
+    load = plan_for([TubeWeight(Grams.units(before))])
+    for after in 50..=250 {
+      expect rebalance(load, "t0", TubeWeight(Grams.units(after))) is not none
+    }
+  }
+}
+
+test "a correction keeps dummies that still balance, even if fewer would do" {
+  load = plan_for([12.0, 13.1])
+  expect not load.dummies.is_empty()
+  expect rebalance(load, "t1", 13.0)?.dummies == load.dummies
+}
+
+fn tenths_by_bucket(seats: [loads.Seat]) -> List<List<Int>> {
+  Bucket.all.map(bucket => {
+    seats.filter(seat => seat.bucket == bucket).map(seat => seat.tube.weight.units)
+  })
+}
+
+test "a correction is only refused if the model can't balance it, and changes the least" (
+  seed: u64,
+) {
+  var rng = random.new(seed)
+  var load = plan_for(random_weights(edit rng, 1 + rng.below(16)))
+  for _ in 0..40 {
+    var seats = copy load.seats
+    at = rng.below(seats.size)
+
+    // Half are small, so that they land on both sides of the tolerance.
+    nudged = TubeWeight.of(seats[at].tube.weight + Grams.units(rng.below(41) - 20))
+    drawn = random_weights(edit rng, 1)[0]
+    weight = if rng.below(2) == 0 and nudged is some(near) { near } else { drawn }
+    seats[at].tube.weight = weight
+    pair = Int(seats[at].bucket) % 2
+    tenths = tenths_by_bucket(seats)
+    fewest = model_pair(tenths[pair], tenths[pair + 2])
+
+    answer = rebalance(load, seats[at].tube.id, weight)
+    expect (answer is none) == (fewest is none)
+    corrected = answer else continue
+    expect corrected.seats == seats
+    layout = Layout { buckets: seats.map(seat => seat.bucket), dummies: load.dummies }
+    if Load.of(corrected.tubes(), layout) is not none {
+      expect corrected.dummies == load.dummies
+    } else {
+      expect corrected.dummies.count(dummy => Int(dummy.bucket) % 2 == pair) == fewest
+      expect corrected.dummies.filter(dummy => Int(dummy.bucket) % 2 != pair)
+        == load.dummies.filter(dummy => Int(dummy.bucket) % 2 != pair)
+    }
+
+    load = corrected
+  }
+}
