@@ -145,7 +145,7 @@ fn model_next_ids(edit waiting: List<ModelTube>, now: Int) -> Text {
 test "who leads and joins each run agrees with a plain model" (seed: u64) {
   var rng = random.new(seed), queue = Queue(), model = List<ModelTube>(), now: Size = 0
   for step in 0..200 {
-    match rng.below(10) {
+    match rng.below(11) {
       0..=3 => {
         recipe = Recipe { rpm: Rpm(100 + rng.below(6)), seconds: 1 }
         is_urgent = rng.below(3) > 0
@@ -161,6 +161,12 @@ test "who leads and joins each run agrees with a plain model" (seed: u64) {
         queue.remove(model.remove(if rng.below(2) == 0 { 0 } else { rng.below(model.size) }).id)
       }
       5 | 6 => now += [1, 14, 15, 299, 300][rng.below(5)]
+      // The model has no weights, so a correction that's undone has to leave no trace.
+      7 => if not model.is_empty() {
+        id = model[if rng.below(2) == 0 { 0 } else { rng.below(model.size) }].id
+        queue.reweigh(id, 25.0)
+        queue.reweigh(id, 12.0)
+      }
       else => expect queue.next_ids(now) == model_next_ids(edit model, now)
     }
   }

@@ -2,6 +2,7 @@
 // a caller could: the speed, the lid, the buckets and the reports.
 import random
 import ./loads { Load }
+import ./replies
 import ./tubes { Grams, Recipe, TubeWeight }
 
 const recipes = [
@@ -15,6 +16,7 @@ type Observer {
   seconds_at_speed: Map<Text, Int> = Map(),  // For each of those.
   aborted_runs: Set<Int> = Set(),
   outcomes: Set<Status> = Set(),
+  correction_replies: Set<Text> = Set(),
 }
 
 fn random_tube(edit rng: random.Rng) -> Tube {
@@ -49,6 +51,39 @@ fn Observer.act(edit self, edit state: Machine, edit rng: random.Rng) {
     90..=92 => state.hold_lid()
     else => state.release_lid()
   }
+}
+
+// A REWEIGH, which is often for a tube in the rotor.
+fn Observer.correct(edit self, edit state: Machine, edit rng: random.Rng) {
+  Tube { id: any_id, weight, .. } = random_tube(edit rng)
+  id = if state.cycle.rotor.load is some(load) and rng.below(2) == 0 {
+    load.seats[rng.below(load.seats.size)].tube.id
+  } else {
+    any_id
+  }
+
+  allowed = match state.report(id) {
+    none => ["no_such_tube"][..]
+    some(:queued(_)) => ["OK"][..]
+    some(:in_rotor(_)) if state.cycle.phase is :loading => ["OK", "unbalanced"][..]
+    else => ["too_late"][..]
+  }
+
+  before = copy state
+  reply = reply_to_reweigh(edit state, id, weight)
+  expect allowed.has(reply)
+  @correction_replies.add(reply)
+  if reply == "OK" { @tubes[id].weight = weight } else { expect state.cycle == before.cycle }
+
+  expect replies.describe_machine(state) == replies.describe_machine(before)
+  expect replies.list_tubes(state) == replies.list_tubes(before)
+  expect state.queue.entries.map(entry => (entry.tube, entry.arrived))
+    == before.queue.entries.map(entry => (@tubes[entry.tube.id], entry.arrived))
+}
+
+fn reply_to_reweigh(edit state: Machine, id: Str, weight: TubeWeight) -> Text {
+  state.reweigh(id, weight) catch refusal { return refusal.name }
+  "OK"
 }
 
 fn Observer.watch_a_second(edit self, edit state: Machine) {
@@ -106,6 +141,7 @@ test "every rule holds through a busy day, and no tube is left waiting at its en
   var rng = random.new(each(1, 2, 3, 4)), state = Machine {}, observer = Observer {}
   for _ in 0..3_000 {
     observer.act(edit state, edit rng) catch _ {}
+    if rng.below(3) == 0 { observer.correct(edit state, edit rng) }
     observer.watch_a_second(edit state)
     observer.check_reports(state)
   }
@@ -115,4 +151,5 @@ test "every rule holds through a busy day, and no tube is left waiting at its en
   observer.check_reports(state)
   expect state.reports().all(report => report.status() is not :waiting)
   expect observer.outcomes.size == 2
+  expect observer.correction_replies.size == 4
 }

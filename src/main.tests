@@ -772,12 +772,13 @@ fn draw_turn(edit rng: random.Rng) -> Turn {
   var requests = ""
   for _ in 0..rng.below(4) {
     id = "t{rng.below(5)}"
-    requests.add(match rng.below(10) {
+    requests.add(match rng.below(12) {
       0..=3 => "ADD {id} {5 + rng.below(20)} 600 {1 + rng.below(2)} urgent\n"
       4 => "TAKE {id}\n"
       5 => "ABORT\n"
       6 => "SAG 3\n"
       7 => "OPEN\n"
+      8 | 9 => "REWEIGH {id} {5 + rng.below(20)}\n"
       else => "CLOSE\n"
     })
   }

@@ -1,5 +1,5 @@
 // Steps the built server, where a step takes real time: callers race, and the longest step plays a
-// full queue of tubes that are slow to balance.
+// full queue of tubes that have been corrected to weights that are slow to balance.
 import exec
 import net
 import settings
@@ -30,8 +30,13 @@ fn main() {
   socket = net.connect("127.0.0.1", port)
   var lab = listener.wrap_outgoing(socket.id(), 60s)
   for i in 0..max_queued {
-    reply = ask(edit lab, "ADD t{i} {if i % 16 == 0 { 25 } else { 5 }} 100 1 routine")
+    reply = ask(edit lab, "ADD t{i} 12 100 1 routine")
     if reply != "OK" { panic("a tube got {reply}") }
+  }
+
+  for i in reverse 0..max_queued {
+    reply = ask(edit lab, "REWEIGH t{i} {if i % 16 == 0 { 25 } else { 5 }}")
+    if reply != "OK" { panic("a correction got {reply}") }
   }
 
   (reply, _) = tasks.all(
