@@ -151,8 +151,13 @@ These are proved of the machine's state, whatever callers do, in stepped seconds
 - **The lid** is closed whenever the rotor turns, and the rotor never stops faster than its brake
   can stop it.
 - **Balance and recipes.** The rotor only turns with opposing buckets within 1.0 g, and with tubes
-  of one recipe. A tube keeps the weight, recipe and urgency that it was presented with, in the
-  queue, the rotor and the output rack, so those are the figures that count.
+  of one recipe. A tube keeps the recipe and urgency that it was presented with, and the weight that
+  its `ADD` or its last accepted `REWEIGH` gave, in the queue, the rotor and the output rack. So
+  those are the figures that count.
+- **A correction** changes the weight of the tube that it names, and no other tube. Every tube keeps
+  its place in the queue and the time that it has waited, or its run and its bucket. It's accepted
+  for a queued tube, and for one that's being loaded if the dummies that are in still balance it.
+  It's `too_late` exactly when the tube's loading is over. If it's refused, it changes nothing.
 - **Time at speed.** A second counts toward a spin once at most, and only if it began and ended at
   the recipe's speed. A tube is `spun` exactly when it has come out with its whole time counted.
 - **No tube is lost.** One that was accepted stays in the machine until it's taken. It's in just one
@@ -175,7 +180,8 @@ These are proved of the machine's state, whatever callers do, in stepped seconds
 
 **Checked at run time.** The planner that proposes a layout isn't proved. Its layout is checked for
 every run, and it's proved that no load gets round that check. If the check failed, or the planner
-found no layout, the server would stop with a panic.
+found no layout, the server would stop with a panic. A corrected load gets the same check of its
+balance and its slots, and the correction is refused if no dummies pass it.
 
 **Only tested.** The proofs start from a request that's been read, end at a tube's report before
 it's worded, and go by the machine's own clock. So these are left to tests:
@@ -188,6 +194,7 @@ it's worded, and go by the machine's own clock. So these are left to tests:
   caller sees part of a step
 - that the planner always finds a load (any twelve tubes fit), with the most tubes and the fewest
   dummies
+- that a correction gets other dummies whenever some would balance it, and the fewest that would
 - that a full batch starts at once, and the order in which tubes join a run
 - that a tube is only `interrupted` after an `ABORT`
 - the limit on callers, making room for new ones, and the closing of silent connections

@@ -23,8 +23,18 @@ fn Entry.is_urgent(self) -> Bool { @tube.urgency is :urgent }
 
 fn Entry.is_overdue(self, now: Size) -> Bool { now - @arrived >= @tube.urgency.patience }
 
+// Tells a queued tube from any other that had its id, and stays the same if its weight is
+// corrected.
+spec data Arrival { id: Text, time: Int }
+
+spec fn Entry.arrival(self) -> Arrival { Arrival { id: @tube.id, time: @arrived } }
+
+spec fn Entry.corrected(self, id: Str, weight: TubeWeight) -> Entry {
+  Entry { ..self, tube: @tube.corrected(id, weight) }
+}
+
 // A run that has begun, and the oldest overdue routine tube of that moment.
-spec data PastRun { began: Int, next_routine: Entry? }
+spec data PastRun { began: Int, next_routine: Arrival? }
 
 pub type Queue {
   pub readonly entries: List<Entry> = [],  // Oldest first.
@@ -42,7 +52,7 @@ pub type Queue {
   }
 
   claim every run in @runs {
-    if run.next_routine is some(entry) { entry.arrived + 300 <= run.began }
+    if run.next_routine is some(arrival) { arrival.time + 300 <= run.began }
   }
 
   // The counter is the number of runs that really left that tube behind, and no other's.
@@ -70,7 +80,7 @@ pub proof fn no_tube_waits_for_ever(queue: Queue) {
 
 // For a tube that's still queued, how many runs began when it was the oldest overdue routine one.
 spec fn Queue.times_passed(self, entry: Entry) -> Int {
-  @runs.count(run => run.next_routine == entry)
+  @runs.count(run => run.next_routine == entry.arrival())
 }
 
 // How many runs began at this time or later.
@@ -125,9 +135,13 @@ pub fn Queue.remove(edit self, id: Str) {
 
 pub fn Queue.reweigh(edit self, id: Str, weight: TubeWeight) {
   proved require @has(id)
+  claim @entries == (old @entries).map(entry => entry.corrected(id, weight))
+  claim @passes == old @passes
 
   at = @entries.find_where(entry => entry.tube.id == id) else panic("the tube is queued")
+  proof all_keep_their_places(@entries, id, weight)
   @entries[at].tube.weight = weight
+  prove @entries == (old @entries).map(entry => entry.corrected(id, weight))
 }
 
 // Removes the next run's tubes and returns their load, unless it's better to go on waiting.
@@ -137,7 +151,8 @@ pub fn Queue.take_load(edit self, now: Size) -> Load? {
   // Every run goes on record.
   claim if result is not none {
     @runs
-      == old @runs + [PastRun { began: now, next_routine: (old self).oldest_overdue_routine(now) }]
+      == old @runs
+        + [PastRun { began: now, next_routine: (old self).oldest_overdue_routine(now)?.arrival() }]
   }
 
   // A tube is never kept past its patience for the sake of a fuller batch.
@@ -184,13 +199,13 @@ pub fn Queue.take_load(edit self, now: Size) -> Load? {
   next_routine = @oldest_overdue_routine(now)
   prove next_routine is none or next_routine == @oldest_routine()
   prove if next_routine is none { @passes == 0 }
-  @runs = proof_only(@runs + [PastRun { began: now, next_routine }])
+  @runs = proof_only(@runs + [PastRun { began: now, next_routine: next_routine?.arrival() }])
   is_passed = next_routine is some(entry) and not load.has(entry.tube.id)
   @passes = if is_passed { @passes + 1 } else { 0 }
   @entries.retain(entry => not load.has(entry.tube.id))
   prove if is_passed { @oldest_routine() == next_routine }
   prove every entry in @entries {
-    @runs.count(run => run.next_routine == entry)
+    @runs.count(run => run.next_routine == entry.arrival())
       == (old self).times_passed(entry) + Int(next_routine == entry)
   }
 

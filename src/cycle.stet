@@ -1,7 +1,7 @@
 // Takes one load at a time through a run: loading, spinning, braking and unloading.
 must only panic explicitly
 
-import ./loads { Load }
+import ./loads { capacity, Load }
 import ./planner
 import ./refusal { Refusal }
 import ./rotor { Rotor }
@@ -22,6 +22,7 @@ pub type Cycle {
   claim (@phase is :idle) == (@rotor.load is none)
   claim if @phase is :loading | :unloading { @rotor.lid is :open }
   claim if @phase is :spinning | :braking { @rotor.lid is :closed }
+  claim if @phase is :loading { @rotor.seconds_at_speed == 0 }
   claim if @is_lid_held { @rotor.lid is :open }
 
   // The machine never holds the lid by itself, which would stop all its work.
@@ -30,7 +31,8 @@ pub type Cycle {
   // Only a sag can put off the end of a run.
   claim every method except [begin, sag] { @most_seconds_left() <= old @most_seconds_left() }
 
-// The longest that the run can still take, if nobody holds the lid or cuts the power again.
+// The longest that the run can still take, if nobody holds the lid or cuts the power again. Until
+// loading is over, it allows for a correction that fills the free slots with dummies.
 pub spec fn Cycle.most_seconds_left(self) -> Int {
   claim result >= 0 and (result == 0) == (@phase is :idle)
 
@@ -41,7 +43,7 @@ pub spec fn Cycle.most_seconds_left(self) -> Int {
   unload = 2 * (load.seats.size + load.dummies.size)
   match @phase {
     :idle => 0
-    :loading => arm + spin + load.recipe.rpm / 250 + 1 + unload
+    :loading => arm + spin + load.recipe.rpm / 250 + 1 + 2 * capacity
     :spinning => spin + load.recipe.rpm / 250 + 1 + unload
     :braking => @rotor.speed / 250 + 1 + unload
     :unloading => arm
@@ -53,6 +55,10 @@ pub fn Cycle.new() -> Cycle { Cycle {} }
 pub fn Cycle.has(self, id: Str) -> Bool { @rotor.load is some(load) and load.has(id) }
 
 pub spec fn Cycle.holds(self, tube: Tube) -> Bool { @rotor.load is some(load) and load.holds(tube) }
+
+pub spec fn Cycle.can_bear(self, id: Str, weight: TubeWeight) -> Bool {
+  @rotor.load is some(load) and load.can_bear(id, weight)
+}
 
 pub fn Cycle.can_begin(self) -> Bool { @phase is :idle and not @is_lid_held }
 
@@ -69,6 +75,15 @@ pub fn Cycle.begin(edit self, load: Load) {
 // Corrects the weight of a tube that's being loaded. The arm finishes when it would have.
 pub fn Cycle.reweigh(edit self, id: Str, weight: TubeWeight) {
   proved require @has(id)
+  claim (fails :too_late) == (old @phase is not :loading)
+  claim if old @phase is :loading and (old self).can_bear(id, weight) { succeeds }
+  claim if fails { identical(self, old self) }
+  claim identical(self, Cycle { ..old self, rotor: @rotor })
+  claim if succeeds {
+    old @rotor.load is some(before)
+      and @rotor.load is some(after)
+      and after.is_correction_of(before, id, weight)
+  }
 
   if @phase is not :loading { fail Refusal.too_late }
   load = planner.rebalance(@load(), id, weight) else fail Refusal.unbalanced

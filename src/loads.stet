@@ -35,7 +35,7 @@ pub type Load {
 }
   claim @is_safe_to_spin()
   claim every bucket: Bucket { slots_used(@seats, @dummies, bucket) <= slots_per_bucket }
-  claim 1 <= @seats.size <= capacity
+  claim 1 <= @seats.size and @seats.size + @dummies.size <= capacity
 
   // No tube has two seats.
   claim @seats.all_distinct(seat => seat.tube.id)
@@ -64,6 +64,7 @@ pub fn Load.of(batch: [Tube], layout: Layout) -> Load? {
   seats = List.filled_by(batch.size, i => Seat { tube: batch[i], bucket: layout.buckets[i] })
   dummies = layout.dummies
   if not can_face(seats, dummies, :a, :c) or not can_face(seats, dummies, :b, :d) { return none }
+  proof buckets_hold_everything(seats, dummies)
   Load { recipe, seats, dummies }
 }
 
@@ -71,12 +72,31 @@ pub fn Load.of(batch: [Tube], layout: Layout) -> Load? {
 // none unless that fits the buckets and is safe to spin.
 pub fn Load.reweighed(self, id: Str, weight: TubeWeight, dummies: [Dummy]) -> Load? {
   proved require @has(id)
+  claim if result is some(load) {
+    load.is_correction_of(self, id, weight) and load.dummies == dummies
+  }
+
+  claim if dummies == @dummies and @can_bear(id, weight) { result is not none }
 
   var seats = copy @seats
   at = seats.find_where(seat => seat.tube.id == id) else panic("the tube has a seat")
   seats[at].tube.weight = weight
   if not can_face(seats, dummies, :a, :c) or not can_face(seats, dummies, :b, :d) { return none }
+  proof buckets_hold_everything(seats, dummies)
   Load { recipe: @recipe, seats, dummies }
+}
+
+// Every tube is in the seat that it had, and only that one's weight has changed.
+pub spec fn Load.is_correction_of(self, before: Load, id: Str, weight: TubeWeight) -> Bool {
+  @recipe == before.recipe
+    and @seats == before.seats.map(seat => Seat { ..seat, tube: seat.tube.corrected(id, weight) })
+}
+
+// With the dummies that it has, it would still be within a gram if that tube had this weight.
+pub spec fn Load.can_bear(self, id: Str, weight: TubeWeight) -> Bool {
+  seat = @seat_of(id) else return false
+  gap = @tenths_in(seat.bucket) - @tenths_in(opposite(seat.bucket))
+  -10 <= gap + weight.units - seat.tube.weight.units <= 10
 }
 
 fn can_face(seats: [Seat], dummies: [Dummy], one: Bucket, other: Bucket) -> Bool {
@@ -87,6 +107,20 @@ fn can_face(seats: [Seat], dummies: [Dummy], one: Bucket, other: Bucket) -> Bool
 
 fn slots_used(seats: [Seat], dummies: [Dummy], bucket: Bucket) -> Int {
   seats.count(seat => seat.bucket == bucket) + dummies.count(dummy => dummy.bucket == bucket)
+}
+
+proof fn buckets_hold_everything(seats: [Seat], dummies: [Dummy]) {
+  claim seats.size + dummies.size
+    == slots_used(seats, dummies, :a)
+      + slots_used(seats, dummies, :b)
+      + slots_used(seats, dummies, :c)
+      + slots_used(seats, dummies, :d)
+
+  if seats.size > 0 {
+    buckets_hold_everything(seats[1..], dummies)
+  } else if dummies.size > 0 {
+    buckets_hold_everything(seats, dummies[1..])
+  }
 }
 
 fn weigh(seats: [Seat], dummies: [Dummy], bucket: Bucket) -> Grams {

@@ -283,6 +283,10 @@ pub fn Machine.add(edit self, tube: Tube) {
 
 // Corrects the weight of a tube whose spin hasn't begun.
 pub fn Machine.reweigh(edit self, id: Str, weight: TubeWeight) {
+  spec is_loading = (old @cycle).has(id) and (old @cycle).phase is :loading
+  claim (fails :no_such_tube) == not (old self).has(id)
+  claim (fails :too_late) == ((old self).has(id) and not old @queue.has(id) and not is_loading)
+  claim if old @queue.has(id) or (is_loading and old @cycle.can_bear(id, weight)) { succeeds }
   claim if fails { identical(self, old self) }
 
   // Only the named tube changes, and only in its weight.
@@ -300,6 +304,14 @@ pub fn Machine.reweigh(edit self, id: Str, weight: TubeWeight) {
   // Every queued tube keeps its place, and the time that it has waited.
   claim @queue.entries.map(entry => (entry.tube.id, entry.arrived))
     == (old @queue.entries).map(entry => (entry.tube.id, entry.arrived))
+
+  // Every tube in the rotor keeps its run and its bucket.
+  claim @run == old @run and @cycle.phase == old @cycle.phase
+  claim if old @cycle.rotor.load is some(before) {
+    @cycle.rotor.load is some(after)
+      and after.seats.map(seat => (seat.tube.id, seat.bucket))
+        == before.seats.map(seat => (seat.tube.id, seat.bucket))
+  }
 
   report = @report(id) else fail Refusal.no_such_tube
   match report {

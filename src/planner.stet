@@ -28,6 +28,8 @@ pub fn plan(line: [Tube]) -> Load {
 // of buckets gets the fewest dummies that will do. Returns none if no dummies will.
 pub fn rebalance(load: Load, id: Str, weight: TubeWeight) -> Load? {
   proved require load.has(id)
+  claim if result is some(corrected) { corrected.is_correction_of(load, id, weight) }
+  claim if load.can_bear(id, weight) { result?.dummies == load.dummies }
 
   if load.reweighed(id, weight, load.dummies) is some(corrected) { return corrected }
 

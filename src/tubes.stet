@@ -21,3 +21,8 @@ pub table Urgency | patience: Int {
 }
 
 pub data Tube { id: TubeId, weight: TubeWeight, recipe: Recipe, urgency: Urgency }
+
+// What a correction to the tube with that id makes of this one.
+pub spec fn Tube.corrected(self, id: Str, weight: TubeWeight) -> Tube {
+  if @id == id { Tube { ..self, weight } } else { self }
+}
