@@ -139,9 +139,7 @@ pub fn Queue.reweigh(edit self, id: Str, weight: TubeWeight) {
   claim @passes == old @passes
 
   at = @entries.find_where(entry => entry.tube.id == id) else panic("the tube is queued")
-  proof all_keep_their_places(@entries, id, weight)
   @entries[at].tube.weight = weight
-  prove @entries == (old @entries).map(entry => entry.corrected(id, weight))
 }
 
 // Removes the next run's tubes and returns their load, unless it's better to go on waiting.

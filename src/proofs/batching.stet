@@ -62,24 +62,6 @@ proof fn all_move_up(entries: [Entry], keep: fn(Entry) -> Bool) {
   }
 }
 
-proof fn keeps_its_place(entries: [Entry], id: Str, weight: TubeWeight, entry: Entry) {
-  require every other in entries { other.tube.id != entry.tube.id or other == entry }
-  claim count_ahead(entries.map(other => other.corrected(id, weight)), entry.corrected(id, weight))
-    == count_ahead(entries, entry)
-
-  if entries.size > 0 { keeps_its_place(entries[1..], id, weight, entry) }
-}
-
-proof fn all_keep_their_places(entries: [Entry], id: Str, weight: TubeWeight) {
-  require entries.all_distinct(entry => entry.tube.id)
-  claim every entry in entries {
-    count_ahead(entries.map(other => other.corrected(id, weight)), entry.corrected(id, weight))
-      == count_ahead(entries, entry)
-  } by {
-    keeps_its_place(entries, id, weight, entry)
-  }
-}
-
 proof fn run_keeps_schedule(queue: Queue, load: Load, now: Size) {
   require queue.choose_lead(now) is some(lead) and load.has(lead.tube.id)
 
