@@ -151,45 +151,50 @@ These are proved of the machine's state, whatever callers do, in stepped seconds
 - **The lid** is closed whenever the rotor turns, and the rotor never stops faster than its brake
   can stop it.
 - **Balance and recipes.** The rotor only turns with opposing buckets within 1.0 g, and with tubes
-  of one recipe. A tube keeps the recipe and urgency that it was presented with, and the weight that
-  its `ADD` or its last accepted `REWEIGH` gave, in the queue, the rotor and the output rack. So
-  those are the figures that count.
+  of one recipe. A tube keeps the recipe and urgency from its `ADD`, and the weight from its `ADD` or
+  its last accepted `REWEIGH`. A refused `REWEIGH` doesn't count. So after `ERR unbalanced` or
+  `ERR too_late`, the rotor may turn far out of balance by the weight that you just sent.
 - **A correction** changes the weight of the tube that it names, and no other tube. Every tube keeps
   its place in the queue and the time that it has waited, or its run and its bucket. It's accepted
-  for a queued tube, and for one that's being loaded if the dummies that are in still balance it.
-  It's `too_late` exactly when the tube's loading is over. If it's refused, it changes nothing.
+  for a queued tube, and for one that's being loaded if the new weight balances with the dummies
+  that are already in. It's `too_late` exactly when the tube's loading is over. If it's refused, it
+  changes nothing.
 - **Time at speed.** A second counts toward a spin once at most, and only if it began and ended at
   the recipe's speed. A tube is `spun` exactly when it has come out with its whole time counted.
 - **No tube is lost.** One that was accepted stays in the machine until it's taken. It's in just one
   of the queue, the rotor and the rack, and never in two slots.
 - **A tube is accepted** unless its id is in use, or the queue or the machine is full. Counting the
   machine's 10,000 is only tested.
-- **A wait** follows the tube that it began with. Once that's unloaded, the machine has its last
-  report for the wait, whatever other callers do. If it's taken from the queue, the wait never gets
-  a report. A taken tube's report is dropped once its waits have all been ended.
-- **No tube waits for ever,** unless callers keep holding the lid, cutting the power or pausing:
+- **A `WAIT`** follows the tube that it began with. Once that's unloaded, its last report is kept for
+  the wait, even if the tube is taken. If it's taken from the queue, the wait never gets a report.
+  A taken tube's report is dropped when the last wait for it ends.
+- **No tube waits for ever,** unless the lid is left held, the clock is left paused, or callers keep
+  cutting the power. One `OPEN` or `PAUSE` lasts until it's undone, even if its caller hangs up.
   - Unless the lid is held, no second ends with the machine idle and a tube past its 15 s or 300 s.
   - Every run comes to an end.
   - If an urgent tube finds n urgent ones in the queue, at most 1.5n + 1 runs begin without it.
   - If a routine tube finds n routine ones, at most 3n + 2 runs begin without it after its 300 s.
-  - The oldest urgent tube only misses a run for a routine tube that two runs really left behind.
+  - The oldest urgent tube is in the next run, unless it gives way to an overdue routine tube that
+    two runs have left behind.
 - **A paused clock** moves only by steps, and never goes back. A step plays all the seconds that it
-  asks for and no more, unless it stops at the first in which its goal is met. It says `reached`
-  exactly when its goal is met. It's refused only if the clock is running or its tube isn't there,
-  and then it changes nothing. Pausing and resuming change nothing but whether the clock runs.
+  asks for and no more, but stops as soon as its goal is met. It says `reached` exactly when its
+  goal is met. It's refused only if the clock is running or its tube isn't there, and then it
+  changes nothing. Pausing and resuming change nothing but whether the clock runs.
 
 **Checked at run time.** The planner that proposes a layout isn't proved. Its layout is checked for
 every run, and it's proved that no load gets round that check. If the check failed, or the planner
 found no layout, the server would stop with a panic. A corrected load gets the same check of its
 balance and its slots, and the correction is refused if no dummies pass it.
 
-**Only tested.** The proofs start from a request that's been read, end at a tube's report before
-it's worded, and go by the machine's own clock. So these are left to tests:
-- reading requests, wording replies, gathering `LIST`, and the run and bucket that a report names
+**Only tested.** The proofs are about the machine, by its own clock, and not about the connection to
+it. These are left to tests:
+- reading each request and passing it to the machine, wording replies, gathering `LIST`, and the run
+  and bucket that a report names
 - waking a `WAIT` on time, replying with the report that the machine has for it, and ending it
   however its connection ends
 - keeping the machine's clock in step with the real one, after a `RESUME` too, and the exact length
   of each phase
+- that a step's `PHASE` goal is met just when `STATUS` would show that phase
 - that a script gets the same replies stepped as running, however its steps are split, and that no
   caller sees part of a step
 - that the planner always finds a load (any twelve tubes fit), with the most tubes and the fewest
