@@ -61,3 +61,51 @@ These are as README.md and NOTES.md describe them, but could hurt a user.
 
 Not tried: the three-hour limit on silence, the minute for an unread reply, and running short of
 memory.
+
+## 2027-01-07, at e8189cb
+A second review, of what the first didn't try. No new bug was seen. The code hasn't changed, so the
+bug and the questions above still stand.
+
+### For the owner to decide
+These follow from what README.md says, but could hurt a user. Each starts with `--paused`.
+1. **The lines behind a `WAIT` are still carried out after their caller has hung up,** whenever the
+   wait ends. So a test that has crashed can spoil the next one. README.md says that such a caller
+   looks like one that has only closed its sending side, but doesn't warn of this.
+   - Send `ADD a 12.0 1000 5 urgent`. Send `WAIT a 30` and `TAKE a` in one write, as the lab's
+     collector does, and close the connection. Three seconds later, another caller clears up and
+     starts again, with `TAKE a` and `ADD a 9.0 3000 600 urgent` in one write. Both get `OK`. But the
+     first caller's `TAKE` then removes the new tube: `TUBE a` gets `ERR no_such_tube`, and `LIST`
+     gets `OK 0`.
+   - Have the first caller leave `WAIT a 7200` and `ABORT` instead. The other sends
+     `ADD b 9.0 3000 600 urgent`, `STEP 100 TUBE a` and `STEP 1000 TUBE b`. Then `TUBE b` gets
+     `OK b interrupted run=2 bucket=A at_speed=0/600`.
+2. **A `TAKE` behind a `WAIT` that runs out withdraws the tube unspun.** Send
+   `ADD a 12.0 1000 5 routine`, and then `WAIT a 1` and `TAKE a` in one write. Both get
+   `OK a waiting`, and the tube is gone. Another caller's `PAUSE` or `OPEN` can make any wait run
+   out, and there's no request that takes a tube only if it has finished.
+3. **A caller that hangs up with a long script behind a `WAIT` doesn't give up its place to a crowd.**
+   With `ulimit -n 128`, add `a`, and have 48 callers each send `WAIT a 7200` and 1 MB of `STATUS`
+   lines, and close. Eight seconds later a newcomer gets `ERR server_full`, though they've all gone.
+   With 100 KB each, it gets in. The server library says that TCP hides such a close, but README.md's
+   rule about three quarters of the places has no exception for it.
+
+### What was tried, on the built server
+- Time limits, in real time. Replies left unread for 50 s all arrived, and at 75 s the connection had
+  been reset, with its last line not carried out. An unfinished line was dropped at 30 s, but not one
+  that lay behind a 35 s `WAIT`. A caller that had closed its sending side got a whole 100 s `WAIT`.
+- Short memory (`STET_MEMORY` of 16M, 32M and 64M), with 10,000 tubes of the longest ids, 100 `LIST`s
+  at once and 2,000 waiters. Each caller got its whole answer or `ERR server_full`, which at 16M is
+  also what 68 of the `LIST`s got. Limits of 32 to 4,096 open files, where 1,984 callers fitted.
+- 500,000 tubes added, spun and taken, with 20,000 waiters that closed or reset. Memory stayed at 5
+  to 6 MB, and no socket was left open.
+- All 4,844 batches of 1 to 16 tubes that weigh 5.0, 6.1, 23.9 or 25.0 g, checking `BUCKETS` for its
+  totals, balance and slots, and that any twelve fit. Every rpm, for how long the spin, the braking
+  and the unloading take. A `SAG` of 7,200 s.
+- Unbroken streams of up to 3,000,000 requests, and of 4,000 full `LIST`s. None was cut short, the
+  clock kept time, and callers that were already being served weren't held up. A new caller's first
+  reply sometimes took 5 s, which fits the server library's way of holding off callers.
+- 9,900 waiters, through 80 steps and through SIGTERM, all of whom were answered. Bad options, a port
+  that's in use, and a restart on the same port after SIGKILL.
+
+Not tried: the three-hour limit on silence, which is as long as a session here, and the limit on
+callers at one public address.
