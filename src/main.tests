@@ -1002,3 +1002,23 @@ test "of corrections at once that only balance alone, just one is accepted" with
     expect buckets()[0].starts_with("A 48.6 ")
   })
 }
+
+// Presents t1, t2 and so on, and steps to a second in which they're being loaded.
+fn load_tubes(count: Int) {
+  for i in 1..=count { accept(["ADD t{i} 12.0 1000 5 urgent"]) }
+  step_by(15)
+}
+
+test "a correction that can't be balanced ends the run before it spins" with scenarios {
+  with_paused_server(1, () => {
+    load_tubes(16)
+    before = buckets()
+    expect ask("REWEIGH t5 25.0") == "OK aborted"
+    expect ask("STATUS") == "OK unloading time=15 run=1 lid=open rpm=0 queued=0 finished=0"
+    expect buckets() == before
+    expect ask("REWEIGH t5 12.0") == "ERR too_late"
+    expect ask("STEP 100 TUBE t5")
+      == "OK reached idle time=47 run=1 lid=closed rpm=0 queued=0 finished=16"
+    expect ask("TUBE t5") == "OK t5 interrupted run=1 bucket=A at_speed=0/5"
+  })
+}
