@@ -28,6 +28,11 @@ pub type Cycle {
   // The machine never holds the lid by itself, which would stop all its work.
   claim every method except [hold_lid] { old @is_lid_held or not @is_lid_held }
 
+  // A load that's on its way out never spins, or goes back to being loaded.
+  claim every method {
+    if old @phase is :unloading { @rotor.speed == 0 and @phase is :unloading | :idle }
+  }
+
   // Only a sag can put off the end of a run.
   claim every method except [begin, sag] { @most_seconds_left() <= old @most_seconds_left() }
 

@@ -289,6 +289,11 @@ pub fn Machine.reweigh(edit self, id: Str, weight: TubeWeight) {
   claim if old @queue.has(id) or (is_loading and old @cycle.can_bear(id, weight)) { succeeds }
   claim if fails { identical(self, old self) }
 
+  // Whatever the reply, a load never goes on to spin by a weight that it's been told is wrong.
+  claim if is_loading {
+    @cycle.phase is :unloading or (@report(id) is some(after) and after.tube().weight == weight)
+  }
+
   // Only the named tube changes, and only in its weight.
   claim if succeeds {
     (old self).report(id) is some(before) and every tube: Tube {
