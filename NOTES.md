@@ -1,14 +1,7 @@
 # Notes
 
 ## Open questions
-1. **What should a `REWEIGH` do if the load that's going in can't be balanced with it?** The ticket
-   has it work for any tube that's being loaded, and keeps that tube in its bucket. But a full
-   bucket has no slot for a dummy, and rule 1 comes first. So for now it gets `ERR unbalanced`,
-   which the ticket doesn't list, and nothing changes. The run then goes ahead on the old weight,
-   unless the caller sends `ABORT`. The machine could instead end the run itself, or move the other
-   tubes.
-2. **Should changing dummies for a `REWEIGH` take the arm time?** For now it takes none, so that
-   corrections can't keep a run from starting.
+None.
 
 ## Rules that must always hold
 1. The rotor never turns with opposing buckets outside the weight tolerance.
@@ -32,6 +25,8 @@
 12. A paused clock moves only by steps, and never further than a step asks. It never goes back.
 13. No other caller's request is carried out, or sees the machine, partway through a step.
 14. A correction never costs a tube its place in the queue, or the time that it has waited.
+15. A correction during loading either leaves the load balanced by the new weight, or ends the run
+    before it spins.
 
 ## Other rules
 The owner has settled these:
@@ -39,6 +34,7 @@ The owner has settled these:
   the one on open files, and a caller that has closed its sending side may `WAIT` until the server
   is three quarters full.
 - An urgent tube never cuts a run short.
+- Changing a load for a `REWEIGH` takes the arm no time.
 - The machine doesn't spin an interrupted tube again by itself. A new spin starts from zero.
 - Each start is an empty machine.
 - If the planner's load ever fails its check, the server stops, in a stepped second too.

@@ -46,7 +46,7 @@ was done. A listing is `OK n`, followed by n lines.
 | Request | What it does | Refusals |
 |-|-|-|
 | `ADD id grams rpm seconds urgency` | Presents a tube. Its recipe is `seconds` at `rpm`, and it's `urgent` or `routine` | `duplicate_id`, `queue_full`, `machine_full` |
-| `REWEIGH id grams` | Corrects the weight of a tube that's queued or being loaded | `no_such_tube`, `too_late`, `unbalanced` |
+| `REWEIGH id grams` | Corrects the weight of a tube that's queued or being loaded. The reply is `OK aborted` if that ended its run | `no_such_tube`, `too_late` |
 | `TUBE id` | Reports on a tube | `no_such_tube` |
 | `WAIT id seconds` | The same, once the tube has stopped waiting or that many *real* seconds have passed | `no_such_tube` |
 | `TAKE id` | Removes a queued or finished tube, with its last report | `no_such_tube`, `in_rotor` |
@@ -139,9 +139,9 @@ paused and never resumed. This one aborts a spin after exactly 65 seconds at spe
 - **A correction.** After a `REWEIGH`, a tube keeps its place in the queue and the time that it has
   waited, and a `WAIT` for it carries on. One that's being loaded keeps its run and its bucket. If
   that leaves its pair of buckets out of balance, they get the fewest dummies that will balance
-  them, and loading ends when it would have. If no dummies will, as in a full rotor, the reply is
-  `ERR unbalanced`. The run then goes ahead on the old weight, so `ABORT` it if it shouldn't. Once
-  loading is over, the reply is `ERR too_late`.
+  them, and loading ends when it would have. If no dummies will, the reply is `OK aborted`, and the
+  run ends at once, as after `ABORT`. Until it's unloaded, `BUCKETS` shows the load as it was, with
+  the old weight. Once loading is over, the reply is `ERR too_late`.
 - **The run** is `loading`, `spinning`, `braking` and `unloading`, and then the machine is `idle`.
   The arm takes 2 s for each tube or dummy, each way. Each second, the rotor gains 200 rpm under
   power, and loses 250 when braking or 50 when coasting.
@@ -152,13 +152,14 @@ These are proved of the machine's state, whatever callers do, in stepped seconds
   can stop it.
 - **Balance and recipes.** The rotor only turns with opposing buckets within 1.0 g, and with tubes
   of one recipe. A tube keeps the recipe and urgency from its `ADD`, and the weight from its `ADD` or
-  its last accepted `REWEIGH`. A refused `REWEIGH` doesn't count. So after `ERR unbalanced` or
-  `ERR too_late`, the rotor may turn far out of balance by the weight that you just sent.
+  the last `REWEIGH` that got a plain `OK`. A correction during loading either leaves the load
+  balanced by the new weight, or ends the run before it spins. But after `ERR too_late`, the rotor
+  may turn far out of balance by the weight that you just sent.
 - **A correction** changes the weight of the tube that it names, and no other tube. Every tube keeps
   its place in the queue and the time that it has waited, or its run and its bucket. It's accepted
-  for a queued tube, and for one that's being loaded if the new weight balances with the dummies
-  that are already in. It's `too_late` exactly when the tube's loading is over. If it's refused, it
-  changes nothing.
+  for a tube that's queued or being loaded. It doesn't end the run if the new weight balances with
+  the dummies that are already in. If it does end the run, it says so, and the load stays as it was.
+  It's `too_late` exactly when the tube's loading is over. If it's refused, it changes nothing.
 - **Time at speed.** A second counts toward a spin once at most, and only if it began and ended at
   the recipe's speed. A tube is `spun` exactly when it has come out with its whole time counted.
 - **No tube is lost.** One that was accepted stays in the machine until it's taken. It's in just one
@@ -184,7 +185,7 @@ These are proved of the machine's state, whatever callers do, in stepped seconds
 **Checked at run time.** The planner that proposes a layout isn't proved. Its layout is checked for
 every run, and it's proved that no load gets round that check. If the check failed, or the planner
 found no layout, the server would stop with a panic. A corrected load gets the same check of its
-balance and its slots, and the correction is refused if no dummies pass it.
+balance and its slots, and its run ends if no dummies pass it.
 
 **Only tested.** The proofs are about the machine, by its own clock, and not about the connection to
 it. These are left to tests:
@@ -201,7 +202,7 @@ it. These are left to tests:
   dummies
 - that a correction gets other dummies whenever some would balance it, and the fewest that would
 - that a full batch starts at once, and the order in which tubes join a run
-- that a tube is only `interrupted` after an `ABORT`
+- that a tube is only `interrupted` after an `ABORT` or an `OK aborted`
 - the limit on callers, making room for new ones, and the closing of silent connections
 
 The tests include random days under an observer that keeps its own books, plain models of the queue,

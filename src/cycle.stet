@@ -77,23 +77,40 @@ pub fn Cycle.begin(edit self, load: Load) {
   @sag_seconds_left = 0
 }
 
-// Corrects the weight of a tube that's being loaded. The arm finishes when it would have.
-pub fn Cycle.reweigh(edit self, id: Str, weight: TubeWeight) {
+// What came of a correction: its tube has the new weight, or its run has been ended.
+pub type Correction = applied | aborted
+
+// Corrects the weight of a tube that's being loaded. The arm finishes when it would have. A load
+// that can't be balanced with that weight stays as it was, and comes out unspun.
+pub fn Cycle.reweigh(edit self, id: Str, weight: TubeWeight) -> Correction {
   proved require @has(id)
-  claim (fails :too_late) == (old @phase is not :loading)
-  claim if old @phase is :loading and (old self).can_bear(id, weight) { succeeds }
-  claim if fails { identical(self, old self) }
-  claim identical(self, Cycle { ..old self, rotor: @rotor })
-  claim if succeeds {
-    old @rotor.load is some(before)
+  claim if old @phase is :loading {
+    succeeds
+  } else {
+    fails :too_late and identical(self, old self)
+  }
+
+  claim if succeeds and (old self).can_bear(id, weight) { result is :applied }
+  claim if succeeds and result is :applied {
+    identical(self, Cycle { ..old self, rotor: @rotor })
+      and old @rotor.load is some(before)
       and @rotor.load is some(after)
       and after.is_correction_of(before, id, weight)
   }
 
+  claim if succeeds and result is :aborted {
+    @phase is :unloading and @rotor.load == old @rotor.load
+  }
+
   if @phase is not :loading { fail Refusal.too_late }
-  load = planner.rebalance(@load(), id, weight) else fail Refusal.unbalanced
+  load = planner.rebalance(@load(), id, weight) else {
+    @abort()
+    return :aborted
+  }
+
   @rotor.take_out()
   @rotor.put_in(load)
+  :applied
 }
 
 // Ends the run early. Its tubes still have to be braked and unloaded.

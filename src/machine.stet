@@ -4,7 +4,7 @@
 import shared_state { SharedState, Table, Visitor }
 import tasks
 import ./batching { Queue }
-import ./cycle { Cycle, Unloaded }
+import ./cycle { Correction, Cycle, Unloaded }
 import ./loads { Bucket, Seat }
 import ./refusal { Refusal }
 import ./rotor { Rotor }
@@ -282,11 +282,15 @@ pub fn Machine.add(edit self, tube: Tube) {
 }
 
 // Corrects the weight of a tube whose spin hasn't begun.
-pub fn Machine.reweigh(edit self, id: Str, weight: TubeWeight) {
+pub fn Machine.reweigh(edit self, id: Str, weight: TubeWeight) -> Correction {
   spec is_loading = (old @cycle).has(id) and (old @cycle).phase is :loading
   claim (fails :no_such_tube) == not (old self).has(id)
   claim (fails :too_late) == ((old self).has(id) and not old @queue.has(id) and not is_loading)
-  claim if old @queue.has(id) or (is_loading and old @cycle.can_bear(id, weight)) { succeeds }
+  claim if old @queue.has(id) or is_loading { succeeds }
+  claim if old @queue.has(id) or (is_loading and old @cycle.can_bear(id, weight)) {
+    succeeds and result is :applied
+  }
+
   claim if fails { identical(self, old self) }
 
   // Whatever the reply, a load never goes on to spin by a weight that it's been told is wrong.
@@ -294,8 +298,17 @@ pub fn Machine.reweigh(edit self, id: Str, weight: TubeWeight) {
     @cycle.phase is :unloading or (@report(id) is some(after) and after.tube().weight == weight)
   }
 
-  // Only the named tube changes, and only in its weight.
-  claim if succeeds {
+  // It says so when it ends the run, and then no tube changes or moves.
+  claim if succeeds and result is :aborted {
+    is_loading
+      and @cycle.phase is :unloading
+      and @cycle.rotor.load == old @cycle.rotor.load
+      and identical(self, Machine { ..old self, cycle: @cycle })
+  }
+
+  // Otherwise the run goes on. Only the named tube changes, and only in its weight.
+  claim if succeeds and result is :applied { @cycle.phase == old @cycle.phase }
+  claim if succeeds and result is :applied {
     (old self).report(id) is some(before) and every tube: Tube {
       @holds(tube)
         == if tube.id == id {
@@ -311,7 +324,7 @@ pub fn Machine.reweigh(edit self, id: Str, weight: TubeWeight) {
     == (old @queue.entries).map(entry => (entry.tube.id, entry.arrived))
 
   // Every tube in the rotor keeps its run and its bucket.
-  claim @run == old @run and @cycle.phase == old @cycle.phase
+  claim @run == old @run
   claim if old @cycle.rotor.load is some(before) {
     @cycle.rotor.load is some(after)
       and after.seats.map(seat => (seat.tube.id, seat.bucket))
@@ -320,7 +333,10 @@ pub fn Machine.reweigh(edit self, id: Str, weight: TubeWeight) {
 
   report = @report(id) else fail Refusal.no_such_tube
   match report {
-    :queued(_) => @queue.edit_value(queue => queue.reweigh(id, weight))
+    :queued(_) => {
+      @queue.edit_value(queue => queue.reweigh(id, weight))
+      :applied
+    }
     :in_rotor(_) => @cycle.reweigh(id, weight)
     :finished(_) => fail Refusal.too_late
   }

@@ -65,16 +65,21 @@ fn Observer.correct(edit self, edit state: Machine, edit rng: random.Rng) {
   allowed = match state.report(id) {
     none => ["no_such_tube"][..]
     some(:queued(_)) => ["OK"][..]
-    some(:in_rotor(_)) if state.cycle.phase is :loading => ["OK", "unbalanced"][..]
+    some(:in_rotor(_)) if state.cycle.phase is :loading => ["OK", "aborted"][..]
     else => ["too_late"][..]
   }
 
-  before = copy state
+  var before = copy state
   reply = reply_to_reweigh(edit state, id, weight)
   expect allowed.has(reply)
   @correction_replies.add(reply)
-  if reply == "OK" { @tubes[id].weight = weight } else { expect state.cycle == before.cycle }
+  if reply == "OK" { @tubes[id].weight = weight }
+  if reply == "aborted" {
+    before.abort()
+    @aborted_runs.add(state.run)
+  }
 
+  expect reply == "OK" or state.cycle == before.cycle
   expect replies.describe_machine(state) == replies.describe_machine(before)
   expect replies.list_tubes(state) == replies.list_tubes(before)
   expect state.queue.entries.map(entry => (entry.tube, entry.arrived))
@@ -82,8 +87,8 @@ fn Observer.correct(edit self, edit state: Machine, edit rng: random.Rng) {
 }
 
 fn reply_to_reweigh(edit state: Machine, id: Str, weight: TubeWeight) -> Text {
-  state.reweigh(id, weight) catch refusal { return refusal.name }
-  "OK"
+  correction = state.reweigh(id, weight) catch refusal { return refusal.name }
+  if correction is :aborted { "aborted" } else { "OK" }
 }
 
 fn Observer.watch_a_second(edit self, edit state: Machine) {

@@ -982,23 +982,39 @@ fn load_sixteen_tubes() {
   step_by(1)
 }
 
-test "a correction that can't be balanced is refused, and changes nothing" with scenarios {
+test "a full rotor bears a correction of a gram either way" with scenarios {
   with_paused_server(1, () => {
     load_sixteen_tubes()
-    before = ask("STATUS\nBUCKETS\nLIST")
-    for grams in ["13.1", "10.9", "25.0"] { expect ask("REWEIGH t0 {grams}") == "ERR unbalanced" }
-    expect ask("STATUS\nBUCKETS\nLIST") == before
     accept(["REWEIGH t0 13.0", "REWEIGH t0 11.0"])
     expect ask("STEP 100 PHASE spinning").starts_with("OK reached spinning time=33 ")
   })
 }
 
-test "of corrections at once that only balance alone, just one is accepted" with scenarios {
+test "a correction that can't be balanced does just what ABORT does" with scenarios {
+  grams = each("13.1", "10.9", "25.0")
+  lid = each("CLOSE", "OPEN")
+  var sequels = List<Text>()
+  for (request, reply) in [("ABORT", "OK"), ("REWEIGH t0 {grams}"[..], "OK aborted")] {
+    with_paused_server(1, () => {
+      load_sixteen_tubes()
+      accept([lid, add_a])
+      step_by(31)
+      begin_wait("dashboard", "WAIT t0 30\n")
+      expect ask(request) == reply
+      sequels.push(ask("STATUS\nBUCKETS\nLIST\nSTEP 100 TUBE t0\nLIST"))
+      expect exchange("dashboard", "", 1) == ["OK t0 interrupted run=1 bucket=C at_speed=0/5"]
+    })
+  }
+
+  expect sequels[0] == sequels[1]
+}
+
+test "of corrections at once that only balance alone, the second ends the run" with scenarios {
   with_paused_server(1, () => {
     load_sixteen_tubes()
     ids = buckets()[0].words().list()[2..].map(entry => "{entry.cut('=').0}")
     replies = simulate(only: [], () => tasks.map(ids, id => send(id, "REWEIGH {id} 12.6\n")))
-    expect replies.sorted() == ["ERR unbalanced\n", "ERR unbalanced\n", "ERR unbalanced\n", "OK\n"]
+    expect replies.sorted() == ["ERR too_late\n", "ERR too_late\n", "OK\n", "OK aborted\n"]
     expect buckets()[0].starts_with("A 48.6 ")
   })
 }

@@ -170,7 +170,7 @@ fn tenths_by_bucket(seats: [loads.Seat]) -> List<List<Int>> {
   })
 }
 
-test "a correction is only refused if the model can't balance it, and changes the least" (
+test "a correction only finds no load if the model can't balance it, and changes the least" (
   seed: u64,
 ) {
   var rng = random.new(seed)

@@ -14,7 +14,6 @@ pub type Refusal =
   | machine_full  // Too many finished tubes haven't been taken.
   | in_rotor      // The tube can't be taken until its run is over.
   | too_late      // The tube's weight can't be corrected, since its loading is over.
-  | unbalanced    // The load that's going in couldn't be balanced with that weight.
   | not_running   // There's no spin to abort or to slow.
   | lid_locked    // The rotor is spinning or braking.
   | not_paused    // Only a paused clock can be stepped.

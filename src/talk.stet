@@ -39,7 +39,10 @@ pub fn handle_connection(edit connection: listener.Connection) {
 fn respond(edit connection: listener.Connection, edit place: Place, request: Request) -> Text {
   match request {
     :add(tube) => change(state => state.add(tube))
-    :reweigh(id, weight) => change(state => state.reweigh(id, weight))
+    :reweigh(id, weight) => {
+      correction = shared_state.change(Centrifuge, (state, _) => state.reweigh(id, weight))
+      if correction is :aborted { "OK aborted" } else { "OK" }
+    }
     :tube(id) => reply_with(shared_state.read(Centrifuge, state => state.report(id)))
     :wait(id, seconds) => {
       wait = Wait { ticket: shared_state.change(Centrifuge, (state, _) => state.begin_wait(id)) }
