@@ -3,6 +3,7 @@
 import random
 import tasks
 import server/scenarios { checkpoint, send_sigterm, wait, write_bytes, write_bytes_until }
+import ./tubes { Grams }
 
 fn with_server(scenario: fn()) {
   scenarios.run(main, settings: ["--listen", "127.0.0.1:8090"], scenario)
@@ -1036,5 +1037,73 @@ test "a correction that can't be balanced ends the run before it spins" with sce
     expect ask("STEP 100 TUBE t5")
       == "OK reached idle time=47 run=1 lid=closed rpm=0 queued=0 finished=16"
     expect ask("TUBE t5") == "OK t5 interrupted run=1 bucket=A at_speed=0/5"
+  })
+}
+
+// The bucket that BUCKETS shows each tube in, by the tube's id.
+fn bucket_by_id(lines: [Text]) -> Map<Text, Text> {
+  var found = Map<Text, Text>()
+  for line in lines {
+    [bucket, _, ..] = line.words().list() else panic("a bucket has a name and a weight")
+    for item in line.words().list()[2..] {
+      if not item.starts_with("(dummy)") { found[item.cut('=').0] = bucket }
+    }
+  }
+
+  found
+}
+
+fn is_balanced(lines: [Text]) -> Bool {
+  grams = lines.map(line => Grams.read(line.words().list()[1]) else panic("that isn't a weight"))
+  (grams[0] - grams[2]).abs() <= 1.0 and (grams[1] - grams[3]).abs() <= 1.0
+}
+
+test "tubes are arranged afresh if dummies alone can't balance a correction" with scenarios {
+  with_paused_server(1, () => {
+    load_tubes(10)
+    accept(["REWEIGH t3 25.0"])
+    shown = buckets()
+    expect bucket_by_id(shown).size == 10 and is_balanced(shown)
+    expect shown.join(" ").contains(" t3=25.0") and shown.join(" ").count("(dummy)") == 1
+    expect ask("STEP 100 PHASE spinning")
+      == "OK reached spinning time=35 run=1 lid=closed rpm=0 queued=0 finished=0"
+    expect ask("STEP 100 TUBE t3")
+      == "OK reached idle time=71 run=1 lid=closed rpm=0 queued=0 finished=10"
+    for id, bucket in bucket_by_id(shown) {
+      expect ask("TUBE {id}") == "OK {id} spun run=1 bucket={bucket} at_speed=5/5"
+    }
+  })
+}
+
+test "tubes in a full rotor only move once a correction needs them to" with scenarios {
+  with_paused_server(1, () => {
+    load_tubes(16)
+    accept(["REWEIGH t5 13.0"])
+    expect buckets()[0] == "A 49.0 t5=13.0 t6=12.0 t7=12.0 t8=12.0"
+    accept(["REWEIGH t6 13.0"])
+    found = bucket_by_id(buckets())
+    expect found["t5"] != found["t6"]
+    expect ask("STEP 100 TUBE t6")
+      == "OK reached idle time=79 run=1 lid=closed rpm=0 queued=0 finished=16"
+  })
+}
+
+test "a load is arranged afresh under a held lid, and a wait carries on" with scenarios {
+  with_paused_server(1, () => {
+    accept(["ADD a 20.0 1000 5 urgent"])
+    for id in ["b", "c", "d", "e"] { accept(["ADD {id} 5.0 1000 5 urgent"]) }
+    step_by(15)
+    accept(["OPEN"])
+    step_by(60)
+    begin_wait("dashboard", "WAIT a 30\n")
+    accept(["REWEIGH a 21.1"])
+    shown = buckets()
+    expect shown.join(" ").count("(dummy)") == 1
+    expect send("dashboard", "") == ""
+    accept(["CLOSE"])
+    expect ask("STEP 100 TUBE a")
+      == "OK reached idle time=102 run=1 lid=closed rpm=0 queued=0 finished=5"
+    expect exchange("dashboard", "", 1)
+      == ["OK a spun run=1 bucket={bucket_by_id(shown)["a"]} at_speed=5/5"]
   })
 }
