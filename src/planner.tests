@@ -170,9 +170,7 @@ fn tenths_by_bucket(seats: [loads.Seat]) -> List<List<Int>> {
   })
 }
 
-test "a correction only finds no load if the model can't balance it, and changes the least" (
-  seed: u64,
-) {
+test "a correction moves no tube if dummies can balance it, and changes the least" (seed: u64) {
   var rng = random.new(seed)
   var load = plan_for(random_weights(edit rng, 1 + rng.below(16)))
   for _ in 0..40 {
@@ -189,8 +187,16 @@ test "a correction only finds no load if the model can't balance it, and changes
     fewest = model_pair(tenths[pair], tenths[pair + 2])
 
     answer = rebalance(load, seats[at].tube.id, weight)
-    expect (answer is none) == (fewest is none)
-    corrected = answer else continue
+    if fewest is none {
+      // The tests below say when there's a fresh arrangement.
+      moved = answer else continue
+      expect moved.tubes() == seats.map(seat => seat.tube)
+      expect moved.seats != seats
+      load = moved
+      continue
+    }
+
+    corrected = answer else panic("dummies could have balanced it")
     expect corrected.seats == seats
     layout = Layout { buckets: seats.map(seat => seat.bucket), dummies: load.dummies }
     if Load.of(corrected.tubes(), layout) is not none {
@@ -202,5 +208,69 @@ test "a correction only finds no load if the model can't balance it, and changes
     }
 
     load = corrected
+  }
+}
+
+// The fewest dummies over every way to seat these tubes. Ways that only swap tubes of one weight
+// count once, so it can take a full rotor that has few different weights.
+fn model_fewest_anywhere(weights: [TubeWeight]) -> Int? {
+  var seatings = Set.of([List.filled(4, List<Int>())])
+  for weight in weights.sorted() {
+    var longer = Set<List<List<Int>>>()
+    for seating in seatings {
+      for i in 0..4 {
+        if seating[i].size == 4 { continue }
+        var buckets = copy seating
+        buckets[i].push(weight.units)
+        longer.add(buckets.sorted())
+      }
+    }
+
+    seatings = longer
+  }
+
+  // Each seating is in sorted order, so its first bucket may face any of the others.
+  var counts = List<Int>()
+  for buckets in seatings {
+    for (facing, one, other) in [(1, 2, 3), (2, 1, 3), (3, 1, 2)] {
+      first = model_pair(buckets[0], buckets[facing]) else continue
+      second = model_pair(buckets[one], buckets[other]) else continue
+      counts.push(first + second)
+    }
+  }
+
+  counts.min()
+}
+
+test "a correction is balanced if any arrangement is, and tubes move for the fewest dummies" {
+  var rng = random.new(5), outcomes = Set<Int?>()
+  for _ in 0..150 {
+    kinds = random_weights(edit rng, 1 + rng.below(3))
+    load = plan_for(List.filled_by(5 + rng.below(12), _ => kinds[rng.below(kinds.size)]))
+    var seats = copy load.seats
+    at = rng.below(seats.size)
+    seats[at].tube.weight = random_weights(edit rng, 1)[0]
+    answer = rebalance(load, seats[at].tube.id, seats[at].tube.weight)
+    if answer?.seats == seats { continue }
+
+    fewest = model_fewest_anywhere(seats.map(seat => seat.tube.weight))
+    expect answer?.dummies.size == fewest
+    outcomes.add(fewest)
+  }
+
+  expect outcomes.has_all(Set.of([none, some(0), some(1), some(2)]))
+}
+
+// The model is too slow for a crowded rotor in which the weights all differ.
+test "a correction to the weights of a balanced rotor always finds a load" (seed: u64) {
+  var rng = random.new(seed)
+  var weights = crowded_pair(edit rng, rng.below(3)) + crowded_pair(edit rng, rng.below(3))
+  rng.shuffle(edit weights)
+  at = rng.below(weights.size)
+  var misread = copy weights
+  misread[at] = random_weights(edit rng, 1)[0]
+  load = plan_for(misread)
+  if load.seats.size == weights.size {
+    expect rebalance(load, "t{at}", weights[at])?.tubes() == tubes_weighing(weights)
   }
 }
