@@ -27,6 +27,7 @@ None.
 14. A correction never costs a tube its place in the queue, or the time that it has waited.
 15. A correction during loading either leaves the load balanced by the new weight, or ends the run
     before it spins.
+16. A correction ends a run only if its tubes can't be balanced at all.
 
 ## Other rules
 The owner has settled these:
@@ -46,8 +47,8 @@ These were chosen here:
 - A step that has begun is played to its end, even if its caller hangs up or the server is told to
   stop. Everything else waits for it, including a `WAIT` whose real seconds run out meanwhile.
 - A batch is fixed once loading begins. A tube that comes later waits, even if it's urgent.
-- A `REWEIGH` moves no tube, whether it's the one named or another. If the load still balances, its
-  dummies stay, even if fewer would now do.
+- If a load still balances after a `REWEIGH`, its dummies stay, even if fewer would now do.
+- When a `REWEIGH` has a load arranged afresh, any of its tubes may change buckets.
 - A corrected routine tube keeps its count of the runs that have left it behind.
 - Any caller can `CLOSE` a held lid, and it stays held when the caller who opened it disconnects.
 - The lid stays locked even if a sag has brought the rotor to rest. `ABORT` frees it.

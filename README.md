@@ -137,11 +137,15 @@ paused and never resumed. This one aborts a spin after exactly 65 seconds at spe
 - **Who else goes.** The tubes with the lead's recipe line up behind it, urgent ones first, and then
   by age. The run takes as many from the front as can be balanced, with the fewest dummies.
 - **A correction.** After a `REWEIGH`, a tube keeps its place in the queue and the time that it has
-  waited, and a `WAIT` for it carries on. One that's being loaded keeps its run and its bucket. If
-  that leaves its pair of buckets out of balance, they get the fewest dummies that will balance
-  them, and loading ends when it would have. If no dummies will, the reply is `OK aborted`, and the
-  run ends at once, as after `ABORT`. Until it's unloaded, `BUCKETS` shows the load as it was, with
-  the old weight. Once loading is over, the reply is `ERR too_late`.
+  waited, and a `WAIT` for it carries on. Once loading is over, the reply is `ERR too_late`. If the
+  new weight unbalances a load that's going in, the machine does the first of these that it can:
+  1. It gives that tube's pair of buckets the fewest dummies that will balance them. No tube moves.
+  2. It arranges the run's tubes afresh, with the fewest dummies. No tube leaves or joins the run,
+     and reports name the new buckets.
+  3. It replies `OK aborted`, and ends the run at once, as after `ABORT`. Until it's unloaded,
+     `BUCKETS` shows the load as it was, with the old weight.
+
+  After 1 or 2, loading ends when it would have, and unloading counts the new dummies.
 - **The run** is `loading`, `spinning`, `braking` and `unloading`, and then the machine is `idle`.
   The arm takes 2 s for each tube or dummy, each way. Each second, the rotor gains 200 rpm under
   power, and loses 250 when braking or 50 when coasting.
@@ -156,10 +160,10 @@ These are proved of the machine's state, whatever callers do, in stepped seconds
   balanced by the new weight, or ends the run before it spins. But after `ERR too_late`, the rotor
   may turn far out of balance by the weight that you just sent.
 - **A correction** changes the weight of the tube that it names, and no other tube. Every tube keeps
-  its place in the queue and the time that it has waited, or its run and its bucket. It's accepted
-  for a tube that's queued or being loaded. It doesn't end the run if the new weight balances with
-  the dummies that are already in. If it does end the run, it says so, and the load stays as it was.
-  It's `too_late` exactly when the tube's loading is over. If it's refused, it changes nothing.
+  its place in the queue and the time that it has waited, or its run. It's accepted for a tube
+  that's queued or being loaded. If the new weight balances with the dummies that are already in, no
+  tube moves and the run goes on. If it ends the run, it says so, and the load stays as it was. It's
+  `too_late` exactly when the tube's loading is over. If it's refused, it changes nothing.
 - **Time at speed.** A second counts toward a spin once at most, and only if it began and ended at
   the recipe's speed. A tube is `spun` exactly when it has come out with its whole time counted.
 - **No tube is lost.** One that was accepted stays in the machine until it's taken. It's in just one
@@ -185,7 +189,7 @@ These are proved of the machine's state, whatever callers do, in stepped seconds
 **Checked at run time.** The planner that proposes a layout isn't proved. Its layout is checked for
 every run, and it's proved that no load gets round that check. If the check failed, or the planner
 found no layout, the server would stop with a panic. A corrected load gets the same check of its
-balance and its slots, and its run ends if no dummies pass it.
+balance and its slots.
 
 **Only tested.** The proofs are about the machine, by its own clock, and not about the connection to
 it. These are left to tests:
@@ -200,7 +204,8 @@ it. These are left to tests:
   caller sees part of a step
 - that the planner always finds a load (any twelve tubes fit), with the most tubes and the fewest
   dummies
-- that a correction gets other dummies whenever some would balance it, and the fewest that would
+- that a correction only moves tubes if other dummies wouldn't balance it, only ends a run if no
+  arrangement would, and gets the fewest dummies
 - that a full batch starts at once, and the order in which tubes join a run
 - that a tube is only `interrupted` after an `ABORT` or an `OK aborted`
 - the limit on callers, making room for new ones, and the closing of silent connections

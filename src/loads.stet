@@ -73,7 +73,7 @@ pub fn Load.of(batch: [Tube], layout: Layout) -> Load? {
 pub fn Load.reweighed(self, id: Str, weight: TubeWeight, dummies: [Dummy]) -> Load? {
   proved require @has(id)
   claim if result is some(load) {
-    load.is_correction_of(self, id, weight) and load.dummies == dummies
+    load.is_correction_of(self, id, weight) and load.has_seats_of(self) and load.dummies == dummies
   }
 
   claim if dummies == @dummies and @can_bear(id, weight) { result is not none }
@@ -86,10 +86,16 @@ pub fn Load.reweighed(self, id: Str, weight: TubeWeight, dummies: [Dummy]) -> Lo
   Load { recipe: @recipe, seats, dummies }
 }
 
-// Every tube is in the seat that it had, and only that one's weight has changed.
+// It has the same tubes, and only that one's weight has changed.
 pub spec fn Load.is_correction_of(self, before: Load, id: Str, weight: TubeWeight) -> Bool {
   @recipe == before.recipe
-    and @seats == before.seats.map(seat => Seat { ..seat, tube: seat.tube.corrected(id, weight) })
+    and @seats.map(seat => seat.tube) == before.seats.map(seat => seat.tube.corrected(id, weight))
+}
+
+// Every tube is in the bucket that it had.
+pub spec fn Load.has_seats_of(self, before: Load) -> Bool {
+  @seats.map(seat => (seat.tube.id, seat.bucket))
+    == before.seats.map(seat => (seat.tube.id, seat.bucket))
 }
 
 // With the dummies that it has, it would still be within a gram if that tube had this weight.

@@ -323,12 +323,12 @@ pub fn Machine.reweigh(edit self, id: Str, weight: TubeWeight) -> Correction {
   claim @queue.entries.map(entry => (entry.tube.id, entry.arrived))
     == (old @queue.entries).map(entry => (entry.tube.id, entry.arrived))
 
-  // Every tube in the rotor keeps its run and its bucket.
+  // No tube leaves or joins the run, and none moves if the load balances as it is.
   claim @run == old @run
   claim if old @cycle.rotor.load is some(before) {
     @cycle.rotor.load is some(after)
-      and after.seats.map(seat => (seat.tube.id, seat.bucket))
-        == before.seats.map(seat => (seat.tube.id, seat.bucket))
+      and after.seats.map(seat => seat.tube.id) == before.seats.map(seat => seat.tube.id)
+      and (after.has_seats_of(before) or (is_loading and not before.can_bear(id, weight)))
   }
 
   report = @report(id) else fail Refusal.no_such_tube

@@ -28,16 +28,17 @@ fn random_tube(edit rng: random.Rng) -> Tube {
   }
 }
 
+fn Observer.present(edit self, edit state: Machine, tube: Tube) {
+  state.add(tube)
+  expect not @tubes.has(tube.id)
+  @tubes[tube.id] = tube
+  @seconds_at_speed[tube.id] = 0
+}
+
 // A caller's request, which may be refused.
 fn Observer.act(edit self, edit state: Machine, edit rng: random.Rng) {
   match rng.below(100) {
-    0..=44 => {
-      tube = random_tube(edit rng)
-      state.add(tube)
-      expect not @tubes.has(tube.id)
-      @tubes[tube.id] = tube
-      @seconds_at_speed[tube.id] = 0
-    }
+    0..=44 => @present(edit state, random_tube(edit rng))
     45..=79 => {
       id = "t{rng.below(60)}"
       _ = state.hand_back(id)
@@ -81,9 +82,22 @@ fn Observer.correct(edit self, edit state: Machine, edit rng: random.Rng) {
 
   expect reply == "OK" or state.cycle == before.cycle
   expect replies.describe_machine(state) == replies.describe_machine(before)
-  expect replies.list_tubes(state) == replies.list_tubes(before)
+
+  // Tubes can only change buckets if the new weight unbalances the load.
+  may_move = before.cycle.rotor.load is some(load) and not @is_balanced(load)
+  expect listed(state, may_move) == listed(before, may_move)
   expect state.queue.entries.map(entry => (entry.tube, entry.arrived))
     == before.queue.entries.map(entry => (@tubes[entry.tube.id], entry.arrived))
+}
+
+fn listed(state: Machine, hides_rotor_buckets: Bool) -> List<Text> {
+  state.reports().map(report => {
+    if hides_rotor_buckets and report is :in_rotor(spin) {
+      replies.describe_tube(:in_rotor(Spin { ..spin, bucket: :a }))
+    } else {
+      replies.describe_tube(report)
+    }
+  })
 }
 
 fn reply_to_reweigh(edit state: Machine, id: Str, weight: TubeWeight) -> Text {
@@ -99,8 +113,7 @@ fn Observer.watch_a_second(edit self, edit state: Machine) {
 
   expect rotor.lid is :closed
   load = rotor.load else panic("the rotor turns with nothing in it")
-  expect (@weigh(load, :a) - @weigh(load, :c)).abs() <= 1.0
-  expect (@weigh(load, :b) - @weigh(load, :d)).abs() <= 1.0
+  expect @is_balanced(load)
   for seat in load.seats {
     recipe = @tubes[seat.tube.id].recipe
     expect recipe == @tubes[load.seats[0].tube.id].recipe
@@ -108,6 +121,11 @@ fn Observer.watch_a_second(edit self, edit state: Machine) {
       @seconds_at_speed[seat.tube.id] += 1
     }
   }
+}
+
+fn Observer.is_balanced(self, load: Load) -> Bool {
+  (@weigh(load, :a) - @weigh(load, :c)).abs() <= 1.0
+    and (@weigh(load, :b) - @weigh(load, :d)).abs() <= 1.0
 }
 
 fn Observer.weigh(self, load: Load, bucket: Bucket) -> Grams {
@@ -144,6 +162,13 @@ fn Observer.check_reports(edit self, state: Machine) {
 test "every rule holds through a busy day, and no tube is left waiting at its end" {
   set_time_limit(120s)
   var rng = random.new(each(1, 2, 3, 4)), state = Machine {}, observer = Observer {}
+
+  // The day begins with a full rotor, since any smaller load is all too easy to balance.
+  for i in 0..16 {
+    tube = Tube { id: "t{i}", weight: 12.0, recipe: recipes[0], urgency: :routine }
+    observer.present(edit state, tube)
+  }
+
   for _ in 0..3_000 {
     observer.act(edit state, edit rng) catch _ {}
     if rng.below(3) == 0 { observer.correct(edit state, edit rng) }

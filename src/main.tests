@@ -1010,13 +1010,26 @@ test "a correction that can't be balanced does just what ABORT does" with scenar
   expect sequels[0] == sequels[1]
 }
 
-test "of corrections at once that only balance alone, the second ends the run" with scenarios {
+// Corrects the four tubes in bucket A at once, and returns the replies in sorted order.
+fn race_corrections(grams: Str) -> List<Text> {
+  load_sixteen_tubes()
+  ids = bucket_by_id(buckets()[..1]).keys()
+  simulate(only: [], () => tasks.map(ids, id => send(id, "REWEIGH {id} {grams}\n"))).sorted()
+}
+
+test "corrections at once that would overload one bucket are all balanced" with scenarios {
   with_paused_server(1, () => {
-    load_sixteen_tubes()
-    ids = buckets()[0].words().list()[2..].map(entry => "{entry.cut('=').0}")
-    replies = simulate(only: [], () => tasks.map(ids, id => send(id, "REWEIGH {id} 12.6\n")))
-    expect replies.sorted() == ["ERR too_late\n", "ERR too_late\n", "OK\n", "OK aborted\n"]
-    expect buckets()[0].starts_with("A 48.6 ")
+    expect race_corrections("12.6") == ["OK\n", "OK\n", "OK\n", "OK\n"]
+    shown = buckets()
+    expect is_balanced(shown) and shown.join(" ").count("=12.6") == 4
+  })
+}
+
+test "of corrections at once that can't be balanced, the first ends the run" with scenarios {
+  with_paused_server(1, () => {
+    expect race_corrections("25.0")
+      == ["ERR too_late\n", "ERR too_late\n", "ERR too_late\n", "OK aborted\n"]
+    expect buckets()[0].starts_with("A 48.0 ")
   })
 }
 

@@ -16,19 +16,46 @@ pub fn plan(line: [Tube]) -> Load {
 
   // Sixteen tubes may balance where fifteen don't, so every count is tried.
   for count in reverse 1..=min(line.size, capacity) {
-    batch = line[..count]
-    layout = arrange(batch.map(tube => tube.weight)) else continue
-    return Load.of(batch, layout) else panic("the planned load isn't safe")
+    if load_all(line[..count]) is some(load) { return load }
   }
 
   panic("one tube can always be balanced")
 }
 
-// Corrects one tube's weight, and moves no tube. If the load no longer balances, that tube's pair
-// of buckets gets the fewest dummies that will do. Returns none if no dummies will.
+// Loads the whole batch with the fewest dummies. Returns none if no arrangement balances.
+fn load_all(batch: [Tube]) -> Load? {
+  proved require batch.all_distinct(tube => tube.id)
+  claim if result is some(load) { load.tubes() == batch }
+
+  layout = try arrange(batch.map(tube => tube.weight))
+  Load.of(batch, layout) else panic("the planned load isn't safe")
+}
+
+// Corrects one tube's weight, and only moves tubes if no dummies will balance them where they are.
+// Returns none if they can't be balanced at all.
 pub fn rebalance(load: Load, id: Str, weight: TubeWeight) -> Load? {
   proved require load.has(id)
   claim if result is some(corrected) { corrected.is_correction_of(load, id, weight) }
+  claim if load.can_bear(id, weight) {
+    result is some(corrected) and corrected.has_seats_of(load) and corrected.dummies == load.dummies
+  }
+
+  if rebalance_in_place(load, id, weight) is some(corrected) { return corrected }
+
+  var batch = load.tubes()
+  at = batch.find_where(tube => tube.id == id) else panic("the tube has a seat")
+  batch[at].weight = weight
+  load_all(batch)
+}
+
+// Moves no tube. If the load no longer balances, the corrected tube's pair of buckets gets the
+// fewest dummies that will do. Returns none if no dummies will.
+fn rebalance_in_place(load: Load, id: Str, weight: TubeWeight) -> Load? {
+  proved require load.has(id)
+  claim if result is some(corrected) {
+    corrected.is_correction_of(load, id, weight) and corrected.has_seats_of(load)
+  }
+
   claim if load.can_bear(id, weight) { result?.dummies == load.dummies }
 
   if load.reweighed(id, weight, load.dummies) is some(corrected) { return corrected }
