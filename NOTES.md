@@ -38,7 +38,8 @@ The owner has settled these:
 - Changing a load for a `REWEIGH` takes the arm no time.
 - The machine doesn't spin an interrupted tube again by itself. A new spin starts from zero.
 - Each start is an empty machine.
-- If the planner's load ever fails its check, the server stops, in a stepped second too.
+- If the planner's load ever fails its check, the server stops, in a stepped second or a `REWEIGH`
+  too.
 
 These were chosen here:
 - The machine moves in whole seconds of its own clock, so a wait can be up to one of them short.

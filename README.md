@@ -216,6 +216,7 @@ the planner and a step, callers that race, and the built server filled with tube
 ## The files
 In src/, loads.stet and rotor.stet hold the safety rules. planner.stet balances a batch,
 batching.stet chooses it, and cycle.stet runs it. machine.stet joins those, and pace.stet drives its
-clock, with steps.stet while it's paused. requests.stet, replies.stet and talk.stet are the
-protocol, waits.stet keeps a taken tube's report for those who were waiting, and places.stet counts
-the callers. src/proofs/batching.stet has the lemmas behind the limits on waiting.
+clock, with steps.stet while it's paused, and carries out corrections. requests.stet, replies.stet
+and talk.stet are the protocol, waits.stet keeps a taken tube's report for those who were waiting,
+and places.stet counts the callers. src/proofs/batching.stet has the lemmas behind the limits on
+waiting.

@@ -7,13 +7,17 @@ import tasks
 import server/listener
 import server/mailbox
 import ./machine { Centrifuge }
-import ./pace { Steps, TimeScale }
+import ./pace { Jobs, TimeScale }
 import ./places { Places, Roster }
+import ./planner
 import ./steps
 import ./talk
 
 // Nothing moves the machine's clock but the real one and a step.
 claim never uses machine.Machine.tick except [pace.tick_if_due, steps.play]
+
+// No load is planned in a caller's task, where a panic would end just that connection.
+claim never uses planner.load_all except [pace.drive_clock]
 
 data Options is cli.Cli {
   listen: net.Address,        // where callers connect
@@ -25,7 +29,7 @@ data Options is cli.Cli {
 fn main() {
   Options { listen: address, time_scale, paused } = cli.read<Options>("centrifuge")
   with Centrifuge = machine.new(is_paused: paused),
-      Steps = mailbox.new(),
+      Jobs = mailbox.new(),
       Places = Roster(talk.options.effective_max_connections()) {
     has_listened = listener.serve(
       address.host,

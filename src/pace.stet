@@ -1,4 +1,5 @@
-// Drives the machine's clock: by the real one while it runs, and by steps while it's paused.
+// Drives the machine's clock: by the real one while it runs, and by steps while it's paused. All
+// of the planner's work is done in these tasks.
 import shared_state
 import tasks
 import server/mailbox { Mailbox }
@@ -6,6 +7,7 @@ import ./machine { Centrifuge, Machine }
 import ./refusal { Refusal }
 import ./replies
 import ./steps { Step }
+import ./tubes { TubeId, TubeWeight }
 
 // How many of the machine's seconds pass in a real one.
 pub type TimeScale = Int where 1 <= it <= 1_000
@@ -16,14 +18,17 @@ const max_turn = 20ms
 // Woken by a RESUME.
 pub const clock_may_run = tasks.Notify.new()
 
-pub shared port Steps = Mailbox<Step, StepReply>
+// A request that may have a load planned. It's carried out here, and not in its caller's task,
+// where a limit could cut it short, and a load that failed its check wouldn't stop the server.
+pub type Job = step(Step) | reweigh(id: TubeId, weight: TubeWeight)
 
-pub type StepReply = played(description: Text) | refused(Refusal)
+pub type JobReply = done(reply: Text) | refused(Refusal)
 
-// Runs until it's canceled. Steps are played here too, and not in their callers' tasks, where a
-// limit on CPU time could cut one short, and a load that failed its check wouldn't stop the server.
+pub shared port Jobs = Mailbox<Job, JobReply>
+
+// Runs until it's canceled.
 pub fn drive_clock(scale: TimeScale) {
-  tasks.cancel_when(() => keep_time(scale), () => mailbox.serve(Steps, step => play_step(step)))
+  tasks.cancel_when(() => keep_time(scale), () => mailbox.serve(Jobs, job => do_job(job)))
 }
 
 // Runs until it's canceled. After a late wake it plays the seconds that it missed together, since
@@ -63,16 +68,28 @@ fn tick_if_due(edit state: Machine, scale: TimeScale, real_time: MonotonicTime) 
   if next_second_due(state, scale) is some(due) and due <= real_time { state.tick() }
 }
 
-// The step and its reply are one change, so no other caller gets in between.
-fn play_step(step: Step) -> StepReply {
-  description = pass_time(state => {
-    ending = steps.play(edit state, step)
-    "{ending.name} {replies.describe_machine(state)}"
-  }) catch Refusal(refusal) {
+fn do_job(job: Job) -> JobReply {
+  reply = match job {
+    :step(step) => play_step(step)
+    :reweigh(id, weight) => reweigh(id, weight)
+  } catch Refusal(refusal) {
     return :refused(refusal)
   }
 
-  :played(description)
+  :done(reply)
+}
+
+// The step and its reply are one change, so no other caller gets in between.
+fn play_step(step: Step) -> Text {
+  pass_time(state => {
+    ending = steps.play(edit state, step)
+    "OK {ending.name} {replies.describe_machine(state)}"
+  })
+}
+
+fn reweigh(id: Str, weight: TubeWeight) -> Text {
+  correction = shared_state.change(Centrifuge, (state, _) => state.reweigh(id, weight))
+  if correction is :aborted { "OK aborted" } else { "OK" }
 }
 
 // Makes a change in which seconds may pass, and wakes the waits if that brought tubes out.

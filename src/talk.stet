@@ -4,7 +4,7 @@ import shared_state
 import server/listener
 import server/mailbox
 import ./machine { Centrifuge, Machine, Report }
-import ./pace { Steps }
+import ./pace { Job, Jobs }
 import ./places { Place, Places }
 import ./refusal { Refusal }
 import ./replies
@@ -39,10 +39,7 @@ pub fn handle_connection(edit connection: listener.Connection) {
 fn respond(edit connection: listener.Connection, edit place: Place, request: Request) -> Text {
   match request {
     :add(tube) => change(state => state.add(tube))
-    :reweigh(id, weight) => {
-      correction = shared_state.change(Centrifuge, (state, _) => state.reweigh(id, weight))
-      if correction is :aborted { "OK aborted" } else { "OK" }
-    }
+    :reweigh(id, weight) => hand_over(:reweigh(id, weight))
     :tube(id) => reply_with(shared_state.read(Centrifuge, state => state.report(id)))
     :wait(id, seconds) => {
       wait = Wait { ticket: shared_state.change(Centrifuge, (state, _) => state.begin_wait(id)) }
@@ -80,14 +77,17 @@ fn respond(edit connection: listener.Connection, edit place: Place, request: Req
     :clock => "OK {shared_state.read(Centrifuge, replies.describe_clock)}"
     :step(step) => {
       connection.flush()
-
-      // The call only fails if the server is stopping.
-      reply = mailbox.call(Steps, step) catch _ { fail listener.EndReason.draining }
-      match reply {
-        :played(description) => "OK {description}"
-        :refused(refusal) => fail refusal
-      }
+      hand_over(:step(step))
     }
+  }
+}
+
+fn hand_over(job: Job) -> Text {
+  // The call only fails if the server is stopping.
+  answer = mailbox.call(Jobs, job) catch _ { fail listener.EndReason.draining }
+  match answer {
+    :done(reply) => reply
+    :refused(refusal) => fail refusal
   }
 }
 

@@ -3,7 +3,7 @@ import server/scenarios { wait, write_bytes }
 import ./pace
 import ./places { Roster }
 
-with Centrifuge = machine.new(), Places = Roster(4), Steps = mailbox.new()
+with Centrifuge = machine.new(), Places = Roster(4), Jobs = mailbox.new()
 
 fn serve() -> u8 {
   _ = listener.serve(
