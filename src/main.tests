@@ -1120,3 +1120,74 @@ test "a load is arranged afresh under a held lid, and a wait carries on" with sc
       == ["OK a spun run=1 bucket={bucket_by_id(shown)["a"]} at_speed=5/5"]
   })
 }
+
+// ## Callers that close during a wait
+
+// Sends lines in one write, closes the sending side, and returns all the replies.
+fn send_and_shut(requests: Str) -> List<Text> {
+  socket = net.connect("127.0.0.1", scenarios.port)
+  _ = Net.write(socket, requests)
+  Net.shutdown(socket)
+  var connection = listener.wrap_outgoing(socket.id(), 60s), lines = List<Text>()
+  loop {
+    line = connection.read_line(256) catch :closed { return lines }
+    lines.push(line.utf8_lossy())
+  }
+}
+
+test "a caller that has hung up doesn't take a later caller's tube" with scenarios {
+  with_paused_server(1, () => {
+    accept([add_a])
+    begin_wait("gone", "WAIT a 30\nTAKE a\n")
+    scenarios.close("gone")
+    wait(1s)
+    expect ask("TAKE a\nADD a 9.0 3000 600 urgent") == "OK a waiting\nOK"
+    wait(1s)
+    expect ask("TUBE a") == "OK a waiting"
+  })
+}
+
+test "a caller that has hung up doesn't abort a later caller's run" with scenarios {
+  with_paused_server(1, () => {
+    accept([add_a])
+    begin_wait("gone", "WAIT a 7200\nABORT\n")
+    scenarios.close("gone")
+    wait(1s)
+    accept(["ADD b 9.0 3000 600 urgent"])
+    expect ask("STEP 100 TUBE a").starts_with("OK reached ")
+    wait(1s)
+    expect ask("STEP 1000 TUBE b")
+      == "OK reached idle time=672 run=2 lid=closed rpm=0 queued=0 finished=2"
+    expect ask("TUBE b") == "OK b spun run=2 bucket=A at_speed=600/600"
+  })
+}
+
+test "a caller that closed during a wait is answered, but can only look" with scenarios {
+  with_paused_server(1, () => {
+    expect send_and_shut("{add_a}\nWAIT a 1\nTAKE a\nSAG 0\nSTEP 5\nTUBE a\nCLOCK\n") == [
+      "OK",
+      "OK a waiting",
+      "ERR sender_closed",
+      "ERR bad_seconds",
+      "ERR sender_closed",
+      "OK a waiting",
+      "OK paused time=0",
+    ]
+  })
+}
+
+test "a wait that's answered at once doesn't count against a caller that has closed"
+    with scenarios {
+  with_paused_server(1, () => {
+    lines = send_and_shut("{add_a}\nSTEP 100 TUBE a\nWAIT a 30\nTAKE a\nLIST\n")
+    expect lines[2..] == [a_spun, a_spun, "OK 0"]
+    expect send_and_shut("WAIT a 30\n{add_a}\n") == ["ERR no_such_tube", "OK"]
+  })
+}
+
+test "a connected caller's TAKE still works after a wait that ran out" with scenarios {
+  with_paused_server(1, () => {
+    expect exchange("lab", "{add_a}\nWAIT a 1\nTAKE a\nLIST\n", 4, 2s)
+      == ["OK", "OK a waiting", "OK a waiting", "OK 0"]
+  })
+}
