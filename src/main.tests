@@ -1123,10 +1123,15 @@ test "a load is arranged afresh under a held lid, and a wait carries on" with sc
 
 // ## Callers that close during a wait
 
-// Sends lines in one write, closes the sending side, and returns all the replies.
-fn send_and_shut(requests: Str) -> List<Text> {
+// Opens a connection that the test can half close, and sends these lines in one write.
+fn connect_and_send(requests: Str) -> net.Conn {
   socket = net.connect("127.0.0.1", scenarios.port)
   _ = Net.write(socket, requests)
+  socket
+}
+
+// Closes the sending side, and returns all the replies.
+fn shut_and_read(socket: net.Conn) -> List<Text> {
   Net.shutdown(socket)
   var connection = listener.wrap_outgoing(socket.id(), 60s), lines = List<Text>()
   loop {
@@ -1134,6 +1139,8 @@ fn send_and_shut(requests: Str) -> List<Text> {
     lines.push(line.utf8_lossy())
   }
 }
+
+fn send_and_shut(requests: Str) -> List<Text> { shut_and_read(connect_and_send(requests)) }
 
 test "a caller that has hung up doesn't take a later caller's tube" with scenarios {
   with_paused_server(1, () => {
@@ -1189,5 +1196,60 @@ test "a connected caller's TAKE still works after a wait that ran out" with scen
   with_paused_server(1, () => {
     expect exchange("lab", "{add_a}\nWAIT a 1\nTAKE a\nLIST\n", 4, 2s)
       == ["OK", "OK a waiting", "OK a waiting", "OK 0"]
+  })
+}
+
+const changes: List<Text> = [
+  "ADD new 9 200 1 urgent",
+  "ADD b 9 200 1 urgent",
+  "REWEIGH b 20",
+  "TAKE b",
+  "TAKE nobody",
+  "ABORT",
+  "SAG 5",
+  "OPEN",
+  "CLOSE",
+  "PAUSE",
+  "RESUME",
+  "STEP 5",
+]
+
+const looks: List<Text> = ["TUBE b", "WAIT nobody 1", "STATUS", "CLOCK", "LIST", "BUCKETS", "SAG 0"]
+
+test "however a wait ends, a caller that has closed by then changes nothing" (
+  seed: u64,
+  pause: PauseMs,
+) with scenarios {
+  // What another caller sends just as this one closes. The wait runs out unless that ends it.
+  (ending, answer) = each(
+    ("CLOCK\n", "OK a waiting"),
+    ("TAKE a\n", "ERR no_such_tube"),
+    ("STEP 100 TUBE a\n", a_spun),
+  )
+  var rng = random.new(seed)
+  script = List.filled_by(1 + rng.below(8), _ => {
+    if rng.below(3) == 0 { looks[rng.below(looks.size)] } else { changes[rng.below(changes.size)] }
+  })
+
+  // This is what would be seen if that caller had never come.
+  var expected: List<Text> = [answer], final_state = ""
+  with_paused_server(1, () => {
+    accept([add_a, "ADD b 9.0 3000 600 urgent"])
+    _ = send("other", ending)
+    for request in script {
+      expected.push(if changes.has(request) { "ERR sender_closed" } else { ask(request) })
+    }
+
+    final_state = ask("STATUS\nCLOCK\nBUCKETS\nLIST")
+  })
+
+  with_paused_server(1, () => {
+    accept([add_a, "ADD b 9.0 3000 600 urgent"])
+    other = connect_and_send("CLOCK\n")
+    leaver = connect_and_send("WAIT a 3\n{script.join("\n")}\n")
+    wait(100ms + pause * 1ms)
+    _ = Net.write(other, ending)
+    expect shut_and_read(leaver).join("\n") == expected.join("\n")
+    expect ask("STATUS\nCLOCK\nBUCKETS\nLIST") == final_state
   })
 }

@@ -1,6 +1,6 @@
 // Handles one connection: it reads each line, carries out the request, and sends the reply.
 import net
-import shared_state
+import shared_state { Tx }
 import server/listener
 import server/mailbox
 import ./machine { Centrifuge, Machine, Report }
@@ -22,6 +22,10 @@ pub const options: listener.Options = listener.Options {
 }
 
 pub fn handle_connection(edit connection: listener.Connection) {
+  // Apart from its own waits, a caller can only change the machine in two ways.
+  claim never uses shared_state.change except [change, begin_wait, end_wait]
+  claim never uses Jobs except [hand_over]
+
   var place = Places.enter()
   loop {
     connection.mark_idle()  // A shutdown doesn't wait for a connection that is between requests.
@@ -37,17 +41,20 @@ pub fn handle_connection(edit connection: listener.Connection) {
 }
 
 fn respond(edit connection: listener.Connection, edit place: Place, request: Request) -> Text {
+  // Once a caller has been seen to close, that's never forgotten.
+  claim if old place.may_have_left { place.may_have_left }
+
   match request {
-    :add(tube) => change(state => state.add(tube))
-    :reweigh(id, weight) => hand_over(:reweigh(id, weight))
+    :add(tube) => acknowledge(place, state => state.add(tube))
+    :reweigh(id, weight) => hand_over(place, :reweigh(id, weight))
     :tube(id) => reply_with(shared_state.read(Centrifuge, state => state.report(id)))
     :wait(id, seconds) => {
-      wait = Wait { ticket: shared_state.change(Centrifuge, (state, _) => state.begin_wait(id)) }
+      wait = begin_wait(id)
       wait_for_tube(edit connection, edit place, wait.ticket, Duration.from_seconds(seconds))
       reply_with(report_by(wait.ticket))
     }
     :hand_back(id) => {
-      report = shared_state.change(Centrifuge, (state, tx) => {
+      report = change(place, (state, tx) => {
         tx.wake_all(machine.waits_may_end)
         state.hand_back(id)
       })
@@ -61,15 +68,15 @@ fn respond(edit connection: listener.Connection, edit place: Place, request: Req
     }
     :status => "OK {shared_state.read(Centrifuge, replies.describe_machine)}"
     :buckets => "OK {shared_state.read(Centrifuge, replies.list_buckets)}"
-    :abort => change(state => state.abort())
-    :sag(seconds) => change(state => state.sag(seconds))
-    :open => change(state => state.hold_lid())
-    :close => change(state => state.release_lid())
-    :pause => shared_state.change(Centrifuge, (state, _) => {
+    :abort => acknowledge(place, state => state.abort())
+    :sag(seconds) => acknowledge(place, state => state.sag(seconds))
+    :open => acknowledge(place, state => state.hold_lid())
+    :close => acknowledge(place, state => state.release_lid())
+    :pause => change(place, (state, _) => {
       state.pause()
       "OK {replies.describe_clock(state)}"
     })
-    :resume => shared_state.change(Centrifuge, (state, tx) => {
+    :resume => change(place, (state, tx) => {
       tx.wake_all(pace.clock_may_run)
       state.resume(Clock.monotonic())
       "OK {replies.describe_clock(state)}"
@@ -77,12 +84,20 @@ fn respond(edit connection: listener.Connection, edit place: Place, request: Req
     :clock => "OK {shared_state.read(Centrifuge, replies.describe_clock)}"
     :step(step) => {
       connection.flush()
-      hand_over(:step(step))
+      hand_over(place, :step(step))
     }
   }
 }
 
-fn hand_over(job: Job) -> Text {
+fn change<R: Owned>(place: Place, make_edit: fn(edit Machine, edit Tx) -> R fails Refusal) -> R {
+  claim if place.may_have_left { shared_state.change never called }
+
+  shared_state.change(Centrifuge, make_edit)
+}
+
+fn hand_over(place: Place, job: Job) -> Text {
+  claim if place.may_have_left { mailbox.call never called }
+
   // The call only fails if the server is stopping.
   answer = mailbox.call(Jobs, job) catch _ { fail listener.EndReason.draining }
   match answer {
@@ -91,8 +106,8 @@ fn hand_over(job: Job) -> Text {
   }
 }
 
-fn change(make_edit: pure fn(edit Machine) fails Refusal) -> Text {
-  shared_state.change(Centrifuge, (state, _) => make_edit(edit state))
+fn acknowledge(place: Place, make_edit: pure fn(edit Machine) fails Refusal) -> Text {
+  change(place, (state, _) => make_edit(edit state))
   "OK"
 }
 
@@ -103,6 +118,10 @@ fn reply_with(found: Report?) -> Text {
 
 // A wait ends when this is dropped, even if that's because its connection broke.
 unique type Wait { ticket: Ticket } cleanup end_wait(ticket)
+
+fn begin_wait(id: Str) -> Wait {
+  Wait { ticket: shared_state.change(Centrifuge, (state, _) => state.begin_wait(id)) }
+}
 
 fn end_wait(ticket: Ticket) {
   shared_state.change(Centrifuge, (state, _) => state.end_wait(ticket))
@@ -120,6 +139,9 @@ fn wait_for_tube(
   ticket: Ticket,
   limit: Duration,
 ) {
+  // No close that it sees goes unrecorded.
+  claim if listener.Connection.wait_for returned :peer_closed { place.may_have_left }
+
   deadline = Clock.monotonic() + limit
   connection.flush()
   while Clock.monotonic() < deadline and not listener.is_draining() {
