@@ -28,6 +28,7 @@ None.
 15. A correction during loading either leaves the load balanced by the new weight, or ends the run
     before it spins.
 16. A correction ends a run only if its tubes can't be balanced at all.
+17. A caller that's seen to close during a `WAIT` changes nothing afterwards.
 
 ## Other rules
 The owner has settled these:
@@ -57,6 +58,7 @@ These were chosen here:
 - `ABORT` doesn't pause the machine, which goes on to the next batch.
 - Once a finished tube is taken, its id can be used again.
 - A shutdown answers each `WAIT` with the tube's report as it stands.
+- `sender_closed` comes before any refusal that depends on the machine, such as `no_such_tube`.
 - A weight may be written in any form that comes to whole tenths, such as `+12`, `12.40` or `1e1`.
 - A blank line is an `unknown_command`. A connection that begins as HTTP or TLS does is closed with
   no reply, and so is one that leaves a reply unread for a real minute once its buffers are full.

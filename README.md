@@ -77,8 +77,15 @@ instead. A connection is closed with no reply once it's been silent for three re
 taken 30 real seconds over one line.
 
 A caller may close its sending side and still hear the answer to a `WAIT`. But it looks the same as
-one that has hung up, so when more than three quarters of the places are in use, it gets
-`ERR server_full`, and its later lines aren't carried out.
+one that has hung up, so two rules apply to both:
+- When more than three quarters of the places are in use, it gets `ERR server_full`, and its later
+  lines aren't carried out.
+- If a `WAIT` has to wait, and its caller has closed by the time that it ends, every later `ADD`,
+  `REWEIGH`, `TAKE`, `ABORT`, `SAG`, `OPEN`, `CLOSE`, `PAUSE`, `RESUME` or `STEP` on that connection
+  gets `ERR sender_closed`, and does nothing. Its words are checked first. Other requests work as
+  usual, and a `WAIT` that's answered at once doesn't count.
+
+So **a script should keep its sending side open** until it has read its last reply.
 
 A `WAIT` begins when the server reaches its line, and is for the tube that has the id then. If that
 tube is unloaded during the wait, the reply is its last report, however soon it's taken. If it's
@@ -186,17 +193,21 @@ These are proved of the machine's state, whatever callers do, in stepped seconds
   goal is met. It's refused only if the clock is running or its tube isn't there, and then it
   changes nothing. Pausing and resuming change nothing but whether the clock runs.
 
+One thing is proved of a connection. Once **a caller is seen to close** during a `WAIT`, none of its
+later requests changes the machine.
+
 **Checked at run time.** The planner that proposes a layout isn't proved. Its layout is checked for
 every run, and it's proved that no load gets round that check. If the check failed, or the planner
 found no layout, the server would stop with a panic. A corrected load gets the same check of its
 balance and its slots.
 
-**Only tested.** The proofs are about the machine, by its own clock, and not about the connection to
-it. These are left to tests:
+**Only tested.** The other proofs are about the machine, by its own clock, and not about the
+connection to it. These are left to tests:
 - reading each request and passing it to the machine, wording replies, gathering `LIST`, and the run
   and bucket that a report names
 - waking a `WAIT` on time, replying with the report that the machine has for it, and ending it
   however its connection ends
+- seeing a close by the time that a `WAIT` ends, and that only such a caller gets `sender_closed`
 - keeping the machine's clock in step with the real one, after a `RESUME` too, and the exact length
   of each phase
 - that a step's `PHASE` goal is met just when `STATUS` would show that phase

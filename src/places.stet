@@ -7,8 +7,8 @@ pub shared port Places = Roster { enter, leave, is_crowded }
 pub unique type Place {
   number: Int,
 
-  // The caller has closed its sending side. It may have hung up, or may still be reading, and the
-  // server can't tell which until it replies.
+  // A wait saw that the caller had closed its sending side. It may have hung up, or may still be
+  // reading, and the server can't tell which until it replies.
   pub may_have_left: Bool = false,
 } cleanup Places.leave(number)
 

@@ -92,11 +92,14 @@ fn respond(edit connection: listener.Connection, edit place: Place, request: Req
 fn change<R: Owned>(place: Place, make_edit: fn(edit Machine, edit Tx) -> R fails Refusal) -> R {
   claim if place.may_have_left { shared_state.change never called }
 
+  if place.may_have_left { fail Refusal.sender_closed }
   shared_state.change(Centrifuge, make_edit)
 }
 
 fn hand_over(place: Place, job: Job) -> Text {
   claim if place.may_have_left { mailbox.call never called }
+
+  if place.may_have_left { fail Refusal.sender_closed }
 
   // The call only fails if the server is stopping.
   answer = mailbox.call(Jobs, job) catch _ { fail listener.EndReason.draining }
@@ -142,6 +145,9 @@ fn wait_for_tube(
   // No close that it sees goes unrecorded.
   claim if listener.Connection.wait_for returned :peer_closed { place.may_have_left }
 
+  // A wait that's answered at once doesn't look for a close.
+  if has_stopped_waiting(ticket) { return }
+
   deadline = Clock.monotonic() + limit
   connection.flush()
   while Clock.monotonic() < deadline and not listener.is_draining() {
@@ -154,8 +160,13 @@ fn wait_for_tube(
 
     // This is only reported once, so it's kept for the connection's later waits too.
     if outcome is :peer_closed { place.may_have_left = true }
-    if has_stopped_waiting(ticket) { return }
+    if has_stopped_waiting(ticket) { break }
     if must_make_room(place) { fail listener.EndReason.full }
+  }
+
+  // The wait can end with a close still unread, behind lines that came while the server was busy.
+  if connection.wait_for(machine.waits_may_end, 0s, () => false) is :peer_closed {
+    place.may_have_left = true
   }
 }
 

@@ -34,20 +34,33 @@ fn main() {
     if reply != "OK" { panic("a tube got {reply}") }
   }
 
+  leaver = net.connect("127.0.0.1", port)
+  _ = Net.write(leaver, "WAIT t0 600\n")
   for i in reverse 0..max_queued {
     reply = ask(edit lab, "REWEIGH t{i} {if i % 16 == 0 { 25 } else { 5 }}")
     if reply != "OK" { panic("a correction got {reply}") }
   }
 
-  (reply, _) = tasks.all(
+  (reply, _, _) = tasks.all(
     () => ask(edit lab, "STEP 86400"),
     () => watch_until(port, 87_800, time => time == 1_400),
+    () => close_during_step(leaver),
   )
   if reply != "OK elapsed idle time=87800 run=72 lid=closed rpm=0 queued=0 finished={max_queued}" {
     panic("the longest step got {reply}")
   }
 
   if exec.stop(server, :term, 10s) is not :exited(0) { panic("the server didn't stop cleanly") }
+}
+
+// The server is too busy to read this line, or the close behind it, until the wait has ended.
+fn close_during_step(leaver: net.Conn) {
+  _ = tasks.sleep(50ms)
+  _ = Net.write(leaver, "TAKE t0\n")
+  Net.shutdown(leaver)
+  var connection = listener.wrap_outgoing(leaver.id(), 60s)
+  if not connection.read_line(256).starts_with("OK t0 spun ") { panic("a wait wasn't answered") }
+  if connection.read_line(256) != "ERR sender_closed" { panic("a close during a step was missed") }
 }
 
 // Returns the time in each reply.
