@@ -1,4 +1,6 @@
 // These tests provide the machine themselves, to look at what it keeps that no caller can see.
+import net
+import random
 import server/scenarios { wait, write_bytes }
 import ./pace
 import ./places { Roster }
@@ -13,7 +15,7 @@ fn serve() -> u8 {
     _ => {},
     connection => handle_connection(edit connection),
     send_goodbye,
-    background: () => pace.keep_time(10),
+    background: () => pace.drive_clock(10),
   )
   0
 }
@@ -52,5 +54,44 @@ test "nothing is kept for a wait whose connection is ended under it" with scenar
 
     for newcomer in ["first", "second"] { send(newcomer, "STATUS\n") }
     expect awaited_count() == 0
+  })
+}
+
+fn draw_request(edit rng: random.Rng) -> Text {
+  id = "t{rng.below(2)}"
+  match rng.below(10) {
+    0..=2 => "ADD {id} 12 200 1 urgent"
+    3 | 4 => "TAKE {id}"
+    5 | 6 => "STEP 25"
+    7 => "REWEIGH {id} 20"
+    else => ["ABORT", "SAG 1", "OPEN", "CLOSE", "PAUSE", "LIST", "WAIT nobody 1"][rng.below(7)]
+  }
+}
+
+// The bystander has closed, so each time that it's woken it asks whether there's a crowd.
+fn bystander_wakes() -> Int { Places.is_crowded.calls.size }
+
+test "no request wakes a caller that's waiting for another tube" (seed: u64)
+    with scenarios, Centrifuge = machine.new(is_paused: true) {
+  var rng = random.new(seed)
+  scenarios.run(serve, () => {
+    send("lab", "ADD slow 12 100 5 routine\n")
+    send("bystander", "WAIT slow 60\n")
+    scenarios.close("bystander")
+    wait(10ms)
+    before = bystander_wakes()
+
+    // `send` lingers for a reply, and these all have to come within a second.
+    caller = net.connect("127.0.0.1", scenarios.port)
+    for _ in 0..11 {
+      _ = Net.write(caller, "{draw_request(edit rng)}\n")
+      wait(10ms)
+    }
+
+    expect bystander_wakes() == before
+
+    // It does wake by itself once a second, which shows that wakes are being counted.
+    wait(1s)
+    expect bystander_wakes() > before
   })
 }
