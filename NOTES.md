@@ -29,6 +29,7 @@ None.
     before it spins.
 16. A correction ends a run only if its tubes can't be balanced at all.
 17. A caller that's seen to close during a `WAIT` changes nothing afterwards.
+18. A `TAKE` takes about as long however many callers are waiting for other tubes.
 
 ## Other rules
 The owner has settled these:

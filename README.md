@@ -207,6 +207,7 @@ connection to it. These are left to tests:
   and bucket that a report names
 - waking a `WAIT` on time, replying with the report that the machine has for it, and ending it
   however its connection ends
+- that a request isn't slowed by callers that are waiting for other tubes
 - seeing a close by the time that a `WAIT` ends, and that only such a caller gets `sender_closed`
 - keeping the machine's clock in step with the real one, after a `RESUME` too, and the exact length
   of each phase

@@ -15,8 +15,11 @@ const max_tubes = 10_000
 
 pub shared port Centrifuge = SharedState<Machine>
 
-// Woken when a tube is unloaded or taken back, and when the server becomes crowded.
-pub const waits_may_end = tasks.Notify.new()
+const news = tasks.Notify.new()
+
+// Woken when the tube with this id is unloaded or taken back. Each id has its own, so that those
+// who are waiting for other tubes cost nothing.
+pub fn news_of(id: Str) -> tasks.Notify { news.derive_from_text(id) }
 
 // A tube's part in a run.
 pub data Spin { tube: Tube, run: Size, bucket: Bucket, seconds_at_speed: Size }

@@ -1,6 +1,6 @@
 // Drives the machine's clock: by the real one while it runs, and by steps while it's paused. All
 // of the planner's work is done in these tasks.
-import shared_state
+import shared_state { Tx }
 import tasks
 import server/mailbox { Mailbox }
 import ./machine { Centrifuge, Machine }
@@ -92,12 +92,18 @@ fn reweigh(id: Str, weight: TubeWeight) -> Text {
   if correction is :aborted { "OK aborted" } else { "OK" }
 }
 
-// Makes a change in which seconds may pass, and wakes the waits if that brought tubes out.
+// Makes a change in which seconds may pass, and wakes the waits for any tubes that it brought out.
 fn pass_time<R: Owned, E>(play: fn(edit Machine) -> R fails E) -> R {
   shared_state.change(Centrifuge, (state, tx) => {
     finished = state.output.size()
     played = play(edit state)
-    if state.output.size() > finished { tx.wake_all(machine.waits_may_end) }
+    if state.output.size() > finished { wake_waits_for_finished(state, edit tx) }
     played
+  })
+}
+
+fn wake_waits_for_finished(state: Machine, edit tx: Tx) {
+  state.waits.by_serial.each((_, awaited) => {
+    if state.output.has(awaited.id) { tx.wake_all(machine.news_of(awaited.id)) }
   })
 }

@@ -1,7 +1,7 @@
 // Counts the callers that are connected, so that those who may have left can make room for others.
-import ./machine
+import tasks
 
-pub shared port Places = Roster { enter, leave, is_crowded }
+pub shared port Places = Roster { enter, leave, is_crowded, wake_when_crowded }
 
 // A connection has one of these for as long as it lasts.
 pub unique type Place {
@@ -12,7 +12,17 @@ pub unique type Place {
   pub may_have_left: Bool = false,
 } cleanup Places.leave(number)
 
-pub type Roster { crowded_above: Int, entered: Int = 0, present: Set<Int> = Set() }
+// Has this woken whenever the server becomes crowded, in place of any that was given before.
+pub fn Place.wake_when_crowded(self, notify: tasks.Notify) {
+  Places.wake_when_crowded(@number, notify)
+}
+
+pub type Roster {
+  crowded_above: Int,
+  entered: Int = 0,
+  present: Set<Int> = Set(),
+  to_wake: Map<Int, tasks.Notify> = Map(),
+}
 
 // The last quarter is for callers that arrive while room is being made.
 pub fn Roster.new(max_callers: Int) -> Roster {
@@ -23,10 +33,20 @@ pub fn Roster.enter(edit self) -> Place {
   was_crowded = @is_crowded()
   @entered += 1
   @present.add(@entered)
-  if @is_crowded() and not was_crowded { machine.waits_may_end.wake_all() }
+  if @is_crowded() and not was_crowded {
+    for _, notify in @to_wake { notify.wake_all() }
+  }
+
   Place { number: @entered }
 }
 
-pub fn Roster.leave(edit self, number: Int) { @present.swap_remove(number) }
+pub fn Roster.leave(edit self, number: Int) {
+  @present.swap_remove(number)
+  @to_wake.swap_remove(number)
+}
+
+pub fn Roster.wake_when_crowded(edit self, number: Int, notify: tasks.Notify) {
+  @to_wake[number] = notify
+}
 
 pub fn Roster.is_crowded(self) -> Bool { @present.size > @crowded_above }

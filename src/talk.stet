@@ -50,12 +50,12 @@ fn respond(edit connection: listener.Connection, edit place: Place, request: Req
     :tube(id) => reply_with(shared_state.read(Centrifuge, state => state.report(id)))
     :wait(id, seconds) => {
       wait = begin_wait(id)
-      wait_for_tube(edit connection, edit place, wait.ticket, Duration.from_seconds(seconds))
+      wait_for_tube(edit connection, edit place, id, wait.ticket, Duration.from_seconds(seconds))
       reply_with(report_by(wait.ticket))
     }
     :hand_back(id) => {
       report = change(place, (state, tx) => {
-        tx.wake_all(machine.waits_may_end)
+        tx.wake_all(machine.news_of(id))
         state.hand_back(id)
       })
 
@@ -139,6 +139,7 @@ fn report_by(ticket: Ticket) -> Report? {
 fn wait_for_tube(
   edit connection: listener.Connection,
   edit place: Place,
+  id: Str,
   ticket: Ticket,
   limit: Duration,
 ) {
@@ -148,12 +149,15 @@ fn wait_for_tube(
   // A wait that's answered at once doesn't look for a close.
   if has_stopped_waiting(ticket) { return }
 
+  news = machine.news_of(id)
   deadline = Clock.monotonic() + limit
   connection.flush()
   while Clock.monotonic() < deadline and not listener.is_draining() {
+    if place.may_have_left { place.wake_when_crowded(news) }
+
     // A shutdown doesn't wake this wait, so it's made a second at a time.
     outcome = connection.wait_for(
-      machine.waits_may_end,
+      news,
       min(deadline - Clock.monotonic(), 1s),
       () => has_stopped_waiting(ticket) or must_make_room(place),
     )
@@ -165,9 +169,7 @@ fn wait_for_tube(
   }
 
   // The wait can end with a close still unread, behind lines that came while the server was busy.
-  if connection.wait_for(machine.waits_may_end, 0s, () => false) is :peer_closed {
-    place.may_have_left = true
-  }
+  if connection.wait_for(news, 0s, () => false) is :peer_closed { place.may_have_left = true }
 }
 
 fn has_stopped_waiting(ticket: Ticket) -> Bool { report_by(ticket)?.status() != :waiting }

@@ -57,6 +57,22 @@ test "nothing is kept for a wait whose connection is ended under it" with scenar
   })
 }
 
+test "a crowd displaces a closed caller at once, whichever tube it waits for by then"
+    with scenarios {
+  scenarios.run(serve, () => {
+    send("lab", "OPEN\nADD a 12 200 5 urgent\nADD b 12 200 5 urgent\n")
+    send("first", "STATUS\n")
+    gone = net.connect("127.0.0.1", scenarios.port)
+    _ = Net.write(gone, each("WAIT a 60\n", "WAIT a 1\nWAIT b 60\n"))
+    Net.shutdown(gone)
+    wait(1200ms)
+    expect awaited_count() == 1
+
+    send("second", "STATUS\n")
+    expect awaited_count() == 0
+  })
+}
+
 fn draw_request(edit rng: random.Rng) -> Text {
   id = "t{rng.below(2)}"
   match rng.below(10) {
