@@ -36,6 +36,7 @@ The owner has settled these:
 - The figures, the protocol and the limit on callers are as README.md gives them. That limit follows
   the one on open files, and a caller that has closed its sending side may `WAIT` until the server
   is three quarters full.
+- A close that TCP holds back behind a long script goes unseen, and that caller counts as connected.
 - An urgent tube never cuts a run short.
 - Changing a load for a `REWEIGH` takes the arm no time.
 - The machine doesn't spin an interrupted tube again by itself. A new spin starts from zero.

@@ -87,6 +87,11 @@ one that has hung up, so two rules apply to both:
 
 So **a script should keep its sending side open** until it has read its last reply.
 
+Both rules need the server to see the close, and a caller can count on that if it sends **at most
+64 KB behind a `WAIT`**. With more, TCP may hold the close back behind the unread lines. The caller
+then counts as connected: it keeps its place until the `WAIT` ends, and its later lines may still be
+carried out.
+
 A `WAIT` begins when the server reaches its line, and is for the tube that has the id then. If that
 tube is unloaded during the wait, the reply is its last report, however soon it's taken. If it's
 taken from the queue, the reply is `ERR no_such_tube`. Both hold even if another tube has the id by
@@ -208,7 +213,8 @@ connection to it. These are left to tests:
 - waking a `WAIT` on time, replying with the report that the machine has for it, and ending it
   however its connection ends
 - that a request isn't slowed by callers that are waiting for other tubes
-- seeing a close by the time that a `WAIT` ends, and that only such a caller gets `sender_closed`
+- seeing a close by the time that a `WAIT` ends, behind up to 64 KB of lines, and that only such a
+  caller gets `sender_closed`
 - keeping the machine's clock in step with the real one, after a `RESUME` too, and the exact length
   of each phase
 - that a step's `PHASE` goal is met just when `STATUS` would show that phase

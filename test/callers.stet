@@ -9,6 +9,9 @@ import server/listener
 const open_file_limit = 1_024
 const max_callers = 448  // README.md gives this figure.
 
+// README.md says that a close is seen behind this much, which is 64 KB.
+const longest_script: Text = "TAKE slow\n" + "CLOCK\n".repeat(10_921)
+
 // What a caller sends just before it hangs up.
 const farewells: List<Text> = [
   "",
@@ -18,6 +21,7 @@ const farewells: List<Text> = [
   "WAIT slow 7200\n",
   "WAIT slow 7200\nTUBE sl",
   "WAIT slow 1\nWAIT slow 7200\n",
+  "WAIT slow 7200\n" + longest_script,
 ]
 
 fn main() {
@@ -48,9 +52,14 @@ fn main() {
   _ = tasks.sleep(1500ms)
   _ = tasks.map_index(max_callers * 3 / 4, _ => {
     asked = Clock.monotonic()
-    demand_reply(send_and_shut(port, "WAIT slow 2\n"), "OK slow waiting")
+    demand_replies(send_and_shut(port, "WAIT slow 2\n"), ["OK slow waiting"])
     if Clock.monotonic() - asked < 2s { panic("a wait ended early") }
   })
+
+  // They change nothing afterwards, even if the close came behind the longest script.
+  demand_replies(send_and_shut(port, "WAIT slow 1\n{longest_script}"), [
+    "OK slow waiting", "ERR sender_closed",
+  ])
 
   // In a crowd such a caller is turned away, and what it meant to do after the wait isn't done.
   displaced = send_and_shut(port, "WAIT slow 7200\nTAKE slow\n")
@@ -94,10 +103,12 @@ fn send_and_shut(port: net.Port, requests: Str) -> net.Conn {
   socket
 }
 
-fn demand_reply(socket: net.Conn, expected: Str) {
+fn demand_replies(socket: net.Conn, replies: [Str]) {
   var connection = listener.wrap_outgoing(socket.id(), 30s)
-  reply = connection.read_line(256).utf8_lossy()
-  if reply != expected { panic("a caller got {reply}, and not {expected}") }
+  for expected in replies {
+    reply = connection.read_line(256).utf8_lossy()
+    if reply != expected { panic("a caller got {reply}, and not {expected}") }
+  }
 }
 
 fn demand(socket: net.Conn, request: Str, expected: Str) {
