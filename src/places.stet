@@ -9,8 +9,12 @@ pub unique type Place {
 
   // A wait saw that the caller had closed its sending side. It may have hung up, or may still be
   // reading, and the server can't tell which until it replies.
-  pub may_have_left: Bool = false,
+  pub readonly may_have_left: Bool = false,
 } cleanup Places.leave(number)
+  // A close is never forgotten.
+  claim every method { @may_have_left or not old @may_have_left }
+
+pub fn Place.note_close(edit self) { @may_have_left = true }
 
 // Has this woken whenever the server becomes crowded, in place of any that was given before.
 pub fn Place.wake_when_crowded(self, notify: tasks.Notify) {

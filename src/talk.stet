@@ -26,6 +26,9 @@ pub fn handle_connection(edit connection: listener.Connection) {
   claim never uses shared_state.change except [change, begin_wait, end_wait]
   claim never uses Jobs except [hand_over]
 
+  // Both go by its place, and it never gets a fresh one.
+  claim Places.enter.calls.size <= 1
+
   var place = Places.enter()
   loop {
     connection.mark_idle()  // A shutdown doesn't wait for a connection that is between requests.
@@ -41,9 +44,6 @@ pub fn handle_connection(edit connection: listener.Connection) {
 }
 
 fn respond(edit connection: listener.Connection, edit place: Place, request: Request) -> Text {
-  // Once a caller has been seen to close, that's never forgotten.
-  claim if old place.may_have_left { place.may_have_left }
-
   match request {
     :add(tube) => acknowledge(place, state => state.add(tube))
     :reweigh(id, weight) => hand_over(place, :reweigh(id, weight))
@@ -163,13 +163,13 @@ fn wait_for_tube(
     )
 
     // This is only reported once, so it's kept for the connection's later waits too.
-    if outcome is :peer_closed { place.may_have_left = true }
+    if outcome is :peer_closed { place.note_close() }
     if has_stopped_waiting(ticket) { break }
     if must_make_room(place) { fail listener.EndReason.full }
   }
 
   // The wait can end with a close still unread, behind lines that came while the server was busy.
-  if connection.wait_for(news, 0s, () => false) is :peer_closed { place.may_have_left = true }
+  if connection.wait_for(news, 0s, () => false) is :peer_closed { place.note_close() }
 }
 
 fn has_stopped_waiting(ticket: Ticket) -> Bool { report_by(ticket)?.status() != :waiting }
