@@ -2,42 +2,18 @@
 // race can be repeated.
 import random
 import tasks
-import server/scenarios { checkpoint, send_sigterm, wait, write_bytes, write_bytes_until }
+import server/scenarios { checkpoint, send_sigterm, wait, write_bytes }
+import ./scenes/lab {
+  a_spun, accept, add_a, ask, begin_wait, exchange, PauseMs, present_a_under_held_lid, send,
+  step_by, time_in,
+}
 import ./tubes { Grams }
 
-fn with_server(scenario: fn()) {
-  scenarios.run(main, settings: ["--listen", "127.0.0.1:8090"], scenario)
+// Starts a server with these options, besides its address, and plays the scene against it.
+pub fn with_server(options: Str = "", scene: fn()) {
+  arguments = "--listen 127.0.0.1:{scenarios.port} {options}"
+  scenarios.run(main, settings: arguments.words().list(), scene)
 }
-
-fn with_fast_server(scale: TimeScale, scenario: fn()) {
-  scenarios.run(main, settings: ["--listen", "127.0.0.1:8090", "--time-scale", "{scale}"], scenario)
-}
-
-fn with_paused_server(scale: TimeScale, scenario: fn()) {
-  scenarios.run(
-    main,
-    settings: ["--listen", "127.0.0.1:8090", "--paused", "--time-scale", "{scale}"],
-    scenario,
-  )
-}
-
-// Sends text on the named connection, which stays open, and returns what arrives within a second.
-fn send(connection: Str, text: Str) -> Text {
-  write_bytes(connection, text, 1s).bytes().utf8_lossy()
-}
-
-// Sends one request, and returns the reply without its last newline.
-fn ask(request: Str) -> Text { send("lab", "{request}\n").trim_suffix("\n") }
-
-// Sends text, and reads until this many lines have arrived or the limit has passed.
-fn exchange(connection: Str, text: Str, line_count: Int, limit: Duration = 1s) -> List<Text> {
-  reply =
-    write_bytes_until(connection, text, limit, so_far => so_far.body.count("\n") >= line_count)
-  reply.body.lines().map(line => "{line}")
-}
-
-// Sends text that begins with a WAIT, which mustn't be answered yet.
-fn begin_wait(connection: Str, text: Str) { expect exchange(connection, text, 1, 30ms) == [] }
 
 test "every caller sees a tube that one has presented" with scenarios {
   with_server(() => {
@@ -268,15 +244,9 @@ test "however ids are reused, a wait tells what became of its own tube" (seed: u
   })
 }
 
-const a_spun = "OK a spun run=1 bucket=A at_speed=5/5"
-
-fn present_a_under_held_lid() {
-  expect exchange("feeder", "OPEN\nADD a 12.0 1000 5 urgent\n", 2) == ["OK", "OK"]
-}
-
 test "a wait hears how its tube came out, though another takes it at once" with scenarios {
   is_collector_first = each(true, false)
-  with_fast_server(1000, () => {
+  with_server("--time-scale 1000", () => {
     present_a_under_held_lid()
     if not is_collector_first { begin_wait("dashboard", "WAIT a 30\n") }
     begin_wait("collector", "WAIT a 30\nTAKE a\n")
@@ -293,7 +263,7 @@ test "a wait hears how its tube came out, though another takes it at once" with 
 }
 
 test "a wait hears how its tube came out, though another has the id by then" with scenarios {
-  with_fast_server(1000, () => {
+  with_server("--time-scale 1000", () => {
     present_a_under_held_lid()
     begin_wait("collector", "WAIT a 30\nTAKE a\nADD a 9.0 3000 7200 routine\n")
     begin_wait("dashboard", "WAIT a 30\n")
@@ -305,7 +275,7 @@ test "a wait hears how its tube came out, though another has the id by then" wit
 }
 
 test "a wait hears that its tube was interrupted, though another takes it at once" with scenarios {
-  with_fast_server(10, () => {
+  with_server("--time-scale 10", () => {
     present_a_under_held_lid()
     begin_wait("collector", "WAIT a 30\nTAKE a\n")
     begin_wait("dashboard", "WAIT a 30\n")
@@ -321,7 +291,7 @@ test "a wait hears that its tube was interrupted, though another takes it at onc
 }
 
 test "a wait for a withdrawn tube isn't given the last report of the next" with scenarios {
-  with_fast_server(1000, () => {
+  with_server("--time-scale 1000", () => {
     present_a_under_held_lid()
     begin_wait("dashboard", "WAIT a 30\n")
     expect exchange("collector", "TAKE a\nADD a 12.0 1000 5 urgent\nCLOSE\nWAIT a 30\nTAKE a\n", 5)
@@ -350,7 +320,7 @@ test "whatever callers do next, all who wait for a tube get its last report" (
   seed: u64,
   is_aborted: Bool,
 ) with scenarios {
-  with_fast_server(10, () => {
+  with_server("--time-scale 10", () => {
     var rng = random.new(seed), tube_by_connection = Map<Text, Int>()
     expect ask("OPEN\nADD t0 12 200 5 urgent\nADD t1 12 200 5 urgent") == "OK\nOK\nOK"
     for caller in 0..8 {
@@ -389,26 +359,19 @@ test "whatever callers do next, all who wait for a tube get its last report" (
 
 // A wait also looks at its tube once a real second, which hides a missed wake at a time scale of 1.
 test "a wait is answered as its tube is unloaded" with scenarios {
-  with_fast_server(1000, () => {
+  with_server("--time-scale 1000", () => {
     expect exchange("feeder", "ADD a 12.0 1000 5 urgent\nWAIT a 30\n", 2, 40ms) == ["OK", a_spun]
   })
 }
 
 test "a wait is answered as its tube is taken from the queue" with scenarios {
-  with_fast_server(1000, () => {
+  with_server("--time-scale 1000", () => {
     present_a_under_held_lid()
     expect exchange("dashboard", "WAIT a 30\n", 1, 100ms) == []
     expect exchange("collector", "TAKE a\n", 1) == ["OK a waiting"]
     expect exchange("dashboard", "", 1, 1ms) == ["ERR no_such_tube"]
   })
 }
-
-// The machine's time in a reply to STATUS or CLOCK.
-fn time_in(status: Str) -> Int {
-  status.words().get(2)?.strip_prefix("time=")?.to_int() else panic("that isn't a status")
-}
-
-type PauseMs = Int where 0 <= it <= 2_000
 
 // A STATUS behind each WAIT shows when it ended, to the millisecond.
 test "however long it has lasted, a wait ends in the second that its tube is out" (
@@ -418,7 +381,7 @@ test "however long it has lasted, a wait ends in the second that its tube is out
   // The run begins a second after the CLOSE, and takes 22.
   (requests, seconds_until_out) =
     each(("TAKE a\n", 0), ("TAKE a\nADD a 9 200 5 urgent\n", 0), ("CLOSE\n", 23))
-  with_fast_server(1000, () => {
+  with_server("--time-scale 1000", () => {
     if not is_rack_empty {
       expect ask("ADD b 12 200 5 urgent\nWAIT b 30").contains("b spun")
     }
@@ -446,7 +409,7 @@ test "a shutdown answers a caller that's waiting" with scenarios {
 }
 
 test "the time scale speeds up the machine's clock" with scenarios {
-  with_fast_server(70, () => {
+  with_server("--time-scale 70", () => {
     expect ask("ADD a 12.4 3000 600 routine") == "OK"
     wait(13s)
     expect ask("TUBE a").starts_with("OK a waiting run=1")
@@ -555,7 +518,7 @@ test "a shutdown doesn't wait for an idle caller" with scenarios {
 // ## Pausing
 
 test "a server that's started paused stands still, and answers as usual" with scenarios {
-  with_paused_server(1000, () => {
+  with_server("--paused --time-scale 1000", () => {
     wait(200ms)
     expect ask("CLOCK") == "OK paused time=0"
     expect ask("ADD a 12.0 1000 5 urgent") == "OK"
@@ -584,7 +547,7 @@ test "a pause outlasts its caller, and a rotor that's paused at speed is turning
 }
 
 test "resuming a running clock doesn't hold it back" with scenarios {
-  with_paused_server(1, () => {
+  with_server("--paused", () => {
     expect ask("RESUME") == "OK running time=0"
     started = checkpoint().at
     while checkpoint().at - started < 5_200 { expect ask("RESUME").starts_with("OK running ") }
@@ -593,7 +556,7 @@ test "resuming a running clock doesn't hold it back" with scenarios {
 }
 
 test "a paused server shuts down as promptly as a running one" with scenarios {
-  with_paused_server(1, () => {
+  with_server("--paused", () => {
     expect ask("ADD a 12 3000 600 routine") == "OK"
     is_waiting = each(false, true)
     if is_waiting { begin_wait("dashboard", "WAIT a 600\n") }
@@ -609,12 +572,10 @@ test "a paused server shuts down as promptly as a running one" with scenarios {
 
 // ## Stepping
 
-const add_a = "ADD a 12.0 1000 5 urgent"
-
 test "a sag goes by stepped seconds, however the steps are split" with scenarios {
   splits: List<List<Int>> = [[4, 12], [16], List.filled(16, 1)]
   split = splits[each(0..3)]
-  with_paused_server(1000, () => {
+  with_server("--paused --time-scale 1000", () => {
     expect ask(add_a) == "OK"
     expect ask("STEP 26").starts_with("OK elapsed spinning time=26 ")
     expect ask("SAG 4") == "OK"
@@ -649,7 +610,7 @@ test "a step's words are checked first, then the clock, and then its tube" with 
 
 // A write takes 100 ms or so here, which is one more of the machine's seconds.
 test "a resumed clock makes up for neither a pause nor a step" with scenarios {
-  with_paused_server(10, () => {
+  with_server("--paused --time-scale 10", () => {
     wait(2s)
     expect ask("RESUME") == "OK running time=0"
     wait(1s)
@@ -669,20 +630,20 @@ test "a resumed clock makes up for neither a pause nor a step" with scenarios {
 }
 
 test "callers that step at once each get a whole step, and nobody sees part of one" with scenarios {
-  with_paused_server(1000, () => {
+  with_server("--paused --time-scale 1000", () => {
     requests = ["STEP 7\n", "STEP 7\n", "STATUS\n"]
     replies = simulate(
       only: [],
       () => tasks.map_index(3, i => exchange("caller-{i}", requests[i].repeat(100), 100, 60s)),
     )
-    times = (replies[0] + replies[1]).map(reply => time_in(reply.replace("elapsed ", "")))
+    times = (replies[0] + replies[1]).map(reply => time_in(reply))
     expect times.sorted() == List.filled_by(200, i => 7 * (i + 1))
     expect replies[2].size == 100 and replies[2].all(reply => time_in(reply) % 7 == 0)
   })
 }
 
 test "a step stops at its goal, and plays nothing if that's already met" with scenarios {
-  with_paused_server(1000, () => {
+  with_server("--paused --time-scale 1000", () => {
     wait(200ms)
     expect ask("CLOCK") == "OK paused time=0"
     expect ask(add_a) == "OK"
@@ -711,7 +672,7 @@ test "a stepped ABORT comes at the same second, at any scale and any pace" with 
     ("STEP 600 TUBE a", "OK reached idle time=115 run=1 lid=closed rpm=0 queued=0 finished=1"),
     ("TUBE a", "OK a interrupted run=1 bucket=A at_speed=65/600"),
   ]
-  with_paused_server(each(1, 1000), () => {
+  with_server("--paused --time-scale {each(1, 1000)}", () => {
     for (request, reply) in session {
       expect ask(request) == reply
       wait(sleep)
@@ -721,7 +682,7 @@ test "a stepped ABORT comes at the same second, at any scale and any pace" with 
 
 test "there's no idle between runs that meet, and stepping them is like running" with scenarios {
   is_stepped = each(true, false)
-  with_paused_server(1000, () => {
+  with_server("--paused --time-scale 1000", () => {
     expect ask("{add_a}\nADD b 12.0 2000 10 urgent") == "OK\nOK"
     if is_stepped {
       expect ask("STEP 20").starts_with("OK elapsed spinning time=20 ")
@@ -741,7 +702,7 @@ test "there's no idle between runs that meet, and stepping them is like running"
 }
 
 test "a wait keeps to real seconds, and hears of a tube that's stepped out" with scenarios {
-  with_paused_server(1000, () => {
+  with_server("--paused --time-scale 1000", () => {
     present_a_under_held_lid()
     expect ask("STEP 86400 TUBE a")
       == "OK elapsed idle time=86400 run=0 lid=held rpm=0 queued=1 finished=0"
@@ -758,7 +719,7 @@ test "a wait keeps to real seconds, and hears of a tube that's stepped out" with
 // A TAKE wakes the waits too, so this test has none.
 test "a wait is answered as the step that unloads its tube ends" with scenarios {
   step = each("STEP 37", "STEP 3600", "STEP 60 TUBE a")
-  with_paused_server(1000, () => {
+  with_server("--paused --time-scale 1000", () => {
     expect ask(add_a) == "OK"
     begin_wait("dashboard", "WAIT a 30\n")
     expect ask(step).ends_with(" finished=1")
@@ -794,7 +755,7 @@ test "a script gets the same replies stepped as running, however its steps are s
   var rng = random.new(seed), turns = List<Turn>(), running = List<Text>()
   for _ in 0..12 { turns.push(draw_turn(edit rng)) }
 
-  with_paused_server(1, () => {
+  with_server("--paused", () => {
     // Each turn comes partway through its second.
     var due = checkpoint().at + 300
     expect ask("RESUME") == "OK running time=0"
@@ -805,7 +766,7 @@ test "a script gets the same replies stepped as running, however its steps are s
     }
   })
 
-  with_paused_server(scale, () => {
+  with_server("--paused --time-scale {scale}", () => {
     for at, turn in turns {
       expect ask(turn.requests) == running[at]
       var left = turn.seconds
@@ -823,7 +784,7 @@ const readme: [u8] = embed "../README.md"
 test "the stepped test in README.md runs exactly as shown" with scenarios {
   (_, rest) = readme.utf8_lossy().cut_text("--paused\n\n    > ")
   (session, _) = (rest else panic("README.md has a stepped test")).cut_text("\n\n")
-  with_paused_server(1, () => {
+  with_server("--paused", () => {
     for turn in session.split_text("\n    > ") {
       [request, reply] = turn.lines() else panic("each request has one line of reply")
       expect ask(request) == reply.trim()
@@ -833,13 +794,6 @@ test "the stepped test in README.md runs exactly as shown" with scenarios {
 
 // ## Correcting a weight
 
-// Sends requests that each have to get a plain OK.
-fn accept(requests: [Str]) {
-  for request in requests { expect ask(request) == "OK" }
-}
-
-fn step_by(seconds: Int) { expect ask("STEP {seconds}").starts_with("OK elapsed ") }
-
 // A line for each bucket.
 fn buckets() -> List<Text> {
   lines = ask("BUCKETS").lines().map(line => "{line}")
@@ -848,7 +802,7 @@ fn buckets() -> List<Text> {
 }
 
 test "a queued tube is loaded by its corrected weight, when it would have been" with scenarios {
-  with_paused_server(1, () => {
+  with_server("--paused", () => {
     accept(["ADD a 21.4 1000 5 urgent", "ADD b 12.0 1000 5 urgent"])
     step_by(10)
     accept(["REWEIGH a 12.4"])
@@ -858,7 +812,7 @@ test "a queued tube is loaded by its corrected weight, when it would have been" 
 }
 
 test "a tube that's corrected twice keeps its place in the queue" with scenarios {
-  with_paused_server(1, () => {
+  with_server("--paused", () => {
     for i in 1..=17 { accept(["ADD t{i.zero_pad(2)} 12.0 1000 5 routine"]) }
     accept(["REWEIGH t01 25.0", "REWEIGH t01 12.5"])
     expect ask("STEP 1") == "OK elapsed loading time=1 run=1 lid=open rpm=0 queued=1 finished=0"
@@ -868,7 +822,7 @@ test "a tube that's corrected twice keeps its place in the queue" with scenarios
 }
 
 test "it's too late once a tube's spin has begun, but not for one that's queued" with scenarios {
-  with_paused_server(1, () => {
+  with_server("--paused", () => {
     accept([add_a])
     step_by(19)
     for grams in ["12.1", "12.0"] { expect ask("REWEIGH a {grams}") == "ERR too_late" }
@@ -886,7 +840,7 @@ test "it's too late once a tube's spin has begun, but not for one that's queued"
 }
 
 test "a correction doesn't disturb a wait for its tube" with scenarios {
-  with_paused_server(1, () => {
+  with_server("--paused", () => {
     accept(["ADD r 12.0 1000 5 routine"])
     step_by(299)
     begin_wait("dashboard", "WAIT r 30\n")
@@ -899,7 +853,7 @@ test "a correction doesn't disturb a wait for its tube" with scenarios {
 }
 
 test "a correction's words are checked first, and then its tube" with scenarios {
-  with_paused_server(1, () => {
+  with_server("--paused", () => {
     accept([add_a])
     for words in ["a", "a 12.0 urgent"] { expect ask("REWEIGH {words}") == "ERR bad_arguments" }
     expect ask("REWEIGH a! 99") == "ERR bad_id"
@@ -916,7 +870,7 @@ test "a correction's words are checked first, and then its tube" with scenarios 
 }
 
 test "a tube can be corrected as it's loaded, and its run takes no longer" with scenarios {
-  with_paused_server(1, () => {
+  with_server("--paused", () => {
     accept([add_a])
     step_by(16)
     accept(["REWEIGH a 12.4"])
@@ -927,7 +881,7 @@ test "a tube can be corrected as it's loaded, and its run takes no longer" with 
 }
 
 test "a loaded tube can be corrected while the lid is held" with scenarios {
-  with_paused_server(1, () => {
+  with_server("--paused", () => {
     accept([add_a])
     step_by(15)
     accept(["OPEN"])
@@ -951,7 +905,7 @@ test "corrections work on a running clock, and don't disturb a wait" with scenar
 }
 
 test "a correction that would unbalance the load gets it other dummies" with scenarios {
-  with_paused_server(1, () => {
+  with_server("--paused", () => {
     accept([add_a])
     step_by(18)
     accept(["REWEIGH a 13.1"])
@@ -967,7 +921,7 @@ test "a correction that would unbalance the load gets it other dummies" with sce
 }
 
 test "tubes that face each other gain and lose a dummy, and keep their buckets" with scenarios {
-  with_paused_server(1, () => {
+  with_server("--paused", () => {
     accept([add_a, "ADD b 12.0 1000 5 urgent"])
     step_by(15)
     accept(["REWEIGH a 20.0"])
@@ -977,16 +931,17 @@ test "tubes that face each other gain and lose a dummy, and keep their buckets" 
   })
 }
 
-// A full rotor has no slot for a dummy.
-fn load_sixteen_tubes() {
-  for i in 0..16 { accept(["ADD t{i} 12.0 1000 5 routine"]) }
-  step_by(1)
+// Presents t1, t2 and so on, and steps to a second in which they're being loaded. Sixteen fill the
+// rotor, and leave no slot for a dummy.
+fn load_tubes(count: Int, urgency: Str = "urgent", until: Int = 15) {
+  for i in 1..=count { accept(["ADD t{i} 12.0 1000 5 {urgency}"]) }
+  step_by(until)
 }
 
 test "a full rotor bears a correction of a gram either way" with scenarios {
-  with_paused_server(1, () => {
-    load_sixteen_tubes()
-    accept(["REWEIGH t0 13.0", "REWEIGH t0 11.0"])
+  with_server("--paused", () => {
+    load_tubes(16, "routine", until: 1)
+    accept(["REWEIGH t1 13.0", "REWEIGH t1 11.0"])
     expect ask("STEP 100 PHASE spinning").starts_with("OK reached spinning time=33 ")
   })
 }
@@ -995,15 +950,15 @@ test "a correction that can't be balanced does just what ABORT does" with scenar
   grams = each("13.1", "10.9", "25.0")
   lid = each("CLOSE", "OPEN")
   var sequels = List<Text>()
-  for (request, reply) in [("ABORT", "OK"), ("REWEIGH t0 {grams}"[..], "OK aborted")] {
-    with_paused_server(1, () => {
-      load_sixteen_tubes()
+  for (request, reply) in [("ABORT", "OK"), ("REWEIGH t1 {grams}"[..], "OK aborted")] {
+    with_server("--paused", () => {
+      load_tubes(16, "routine", until: 1)
       accept([lid, add_a])
       step_by(31)
-      begin_wait("dashboard", "WAIT t0 30\n")
+      begin_wait("dashboard", "WAIT t1 30\n")
       expect ask(request) == reply
-      sequels.push(ask("STATUS\nBUCKETS\nLIST\nSTEP 100 TUBE t0\nLIST"))
-      expect exchange("dashboard", "", 1) == ["OK t0 interrupted run=1 bucket=C at_speed=0/5"]
+      sequels.push(ask("STATUS\nBUCKETS\nLIST\nSTEP 100 TUBE t1\nLIST"))
+      expect exchange("dashboard", "", 1) == ["OK t1 interrupted run=1 bucket=C at_speed=0/5"]
     })
   }
 
@@ -1012,13 +967,13 @@ test "a correction that can't be balanced does just what ABORT does" with scenar
 
 // Corrects the four tubes in bucket A at once, and returns the replies in sorted order.
 fn race_corrections(grams: Str) -> List<Text> {
-  load_sixteen_tubes()
+  load_tubes(16, "routine", until: 1)
   ids = bucket_by_id(buckets()[..1]).keys()
   simulate(only: [], () => tasks.map(ids, id => send(id, "REWEIGH {id} {grams}\n"))).sorted()
 }
 
 test "corrections at once that would overload one bucket are all balanced" with scenarios {
-  with_paused_server(1, () => {
+  with_server("--paused", () => {
     expect race_corrections("12.6") == ["OK\n", "OK\n", "OK\n", "OK\n"]
     shown = buckets()
     expect is_balanced(shown) and shown.join(" ").count("=12.6") == 4
@@ -1026,21 +981,15 @@ test "corrections at once that would overload one bucket are all balanced" with 
 }
 
 test "of corrections at once that can't be balanced, the first ends the run" with scenarios {
-  with_paused_server(1, () => {
+  with_server("--paused", () => {
     expect race_corrections("25.0")
       == ["ERR too_late\n", "ERR too_late\n", "ERR too_late\n", "OK aborted\n"]
     expect buckets()[0].starts_with("A 48.0 ")
   })
 }
 
-// Presents t1, t2 and so on, and steps to a second in which they're being loaded.
-fn load_tubes(count: Int) {
-  for i in 1..=count { accept(["ADD t{i} 12.0 1000 5 urgent"]) }
-  step_by(15)
-}
-
 test "a correction that can't be balanced ends the run before it spins" with scenarios {
-  with_paused_server(1, () => {
+  with_server("--paused", () => {
     load_tubes(16)
     before = buckets()
     expect ask("REWEIGH t5 25.0") == "OK aborted"
@@ -1072,7 +1021,7 @@ fn is_balanced(lines: [Text]) -> Bool {
 }
 
 test "tubes are arranged afresh if dummies alone can't balance a correction" with scenarios {
-  with_paused_server(1, () => {
+  with_server("--paused", () => {
     load_tubes(10)
     accept(["REWEIGH t3 25.0"])
     shown = buckets()
@@ -1089,7 +1038,7 @@ test "tubes are arranged afresh if dummies alone can't balance a correction" wit
 }
 
 test "tubes in a full rotor only move once a correction needs them to" with scenarios {
-  with_paused_server(1, () => {
+  with_server("--paused", () => {
     load_tubes(16)
     accept(["REWEIGH t5 13.0"])
     expect buckets()[0] == "A 49.0 t5=13.0 t6=12.0 t7=12.0 t8=12.0"
@@ -1102,7 +1051,7 @@ test "tubes in a full rotor only move once a correction needs them to" with scen
 }
 
 test "a load is arranged afresh under a held lid, and a wait carries on" with scenarios {
-  with_paused_server(1, () => {
+  with_server("--paused", () => {
     accept(["ADD a 20.0 1000 5 urgent"])
     for id in ["b", "c", "d", "e"] { accept(["ADD {id} 5.0 1000 5 urgent"]) }
     step_by(15)
@@ -1143,7 +1092,7 @@ fn shut_and_read(socket: net.Conn) -> List<Text> {
 fn send_and_shut(requests: Str) -> List<Text> { shut_and_read(connect_and_send(requests)) }
 
 test "a caller that has hung up doesn't take a later caller's tube" with scenarios {
-  with_paused_server(1, () => {
+  with_server("--paused", () => {
     accept([add_a])
     begin_wait("gone", "WAIT a 30\nTAKE a\n")
     scenarios.close("gone")
@@ -1155,7 +1104,7 @@ test "a caller that has hung up doesn't take a later caller's tube" with scenari
 }
 
 test "a caller that has hung up doesn't abort a later caller's run" with scenarios {
-  with_paused_server(1, () => {
+  with_server("--paused", () => {
     accept([add_a])
     begin_wait("gone", "WAIT a 7200\nABORT\n")
     scenarios.close("gone")
@@ -1170,7 +1119,7 @@ test "a caller that has hung up doesn't abort a later caller's run" with scenari
 }
 
 test "a caller that closed during a wait is answered, but can only look" with scenarios {
-  with_paused_server(1, () => {
+  with_server("--paused", () => {
     expect send_and_shut("{add_a}\nWAIT a 1\nTAKE a\nSAG 0\nSTEP 5\nTUBE a\nCLOCK\n") == [
       "OK",
       "OK a waiting",
@@ -1185,7 +1134,7 @@ test "a caller that closed during a wait is answered, but can only look" with sc
 
 test "a wait that's answered at once doesn't count against a caller that has closed"
     with scenarios {
-  with_paused_server(1, () => {
+  with_server("--paused", () => {
     lines = send_and_shut("{add_a}\nSTEP 100 TUBE a\nWAIT a 30\nTAKE a\nLIST\n")
     expect lines[2..] == [a_spun, a_spun, "OK 0"]
     expect send_and_shut("WAIT a 30\n{add_a}\n") == ["ERR no_such_tube", "OK"]
@@ -1193,7 +1142,7 @@ test "a wait that's answered at once doesn't count against a caller that has clo
 }
 
 test "a connected caller's TAKE still works after a wait that ran out" with scenarios {
-  with_paused_server(1, () => {
+  with_server("--paused", () => {
     expect exchange("lab", "{add_a}\nWAIT a 1\nTAKE a\nLIST\n", 4, 2s)
       == ["OK", "OK a waiting", "OK a waiting", "OK 0"]
   })
@@ -1233,7 +1182,7 @@ test "however a wait ends, a caller that has closed by then changes nothing" (
 
   // This is what would be seen if that caller had never come.
   var expected: List<Text> = [answer], final_state = ""
-  with_paused_server(1, () => {
+  with_server("--paused", () => {
     accept([add_a, "ADD b 9.0 3000 600 urgent"])
     _ = send("other", ending)
     for request in script {
@@ -1243,7 +1192,7 @@ test "however a wait ends, a caller that has closed by then changes nothing" (
     final_state = ask("STATUS\nCLOCK\nBUCKETS\nLIST")
   })
 
-  with_paused_server(1, () => {
+  with_server("--paused", () => {
     accept([add_a, "ADD b 9.0 3000 600 urgent"])
     other = connect_and_send("CLOCK\n")
     leaver = connect_and_send("WAIT a 3\n{script.join("\n")}\n")
