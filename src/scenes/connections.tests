@@ -17,6 +17,25 @@ test "a bad argument keeps the connection, and a line that's no command closes i
   })
 }
 
+test "every command keeps the connection when it has too many words" with scenarios {
+  commands = "ADD REWEIGH TUBE WAIT TAKE LIST STATUS BUCKETS"
+    + " ABORT SAG OPEN CLOSE CLOCK PAUSE RESUME STEP"
+  with_server("--paused", () => {
+    for command in commands.words() { expect ask("{command} x x x x x x") == "ERR bad_arguments" }
+    expect ask("CLOCK") == "OK paused time=0"
+  })
+}
+
+test "nothing is carried out behind an HTTP request or a blank line" with scenarios {
+  with_server("--paused", () => {
+    browser = write_bytes("browser", "GET / HTTP/1.1\n{add_a}\n", 1s)
+    expect browser.is_closed() and browser.bytes().is_empty()
+    blank = write_bytes("blank", "\n{add_a}\n", 1s)
+    expect blank.is_closed() and blank.bytes() == "ERR unknown_command\n"
+    expect ask("LIST") == "OK 0"
+  })
+}
+
 test "an argument that isn't UTF-8 is just a bad argument" with scenarios {
   with_server(() => {
     e_acute_in_latin_1: List<u8> = [0xe9]
@@ -32,6 +51,14 @@ test "a line that's too long closes the connection" with scenarios {
     reply = write_bytes("lab", "TUBE {"a".repeat(300)}\n", 1s)
     expect reply.bytes() == "ERR line_too_long\n"
     expect reply.is_closed()
+  })
+}
+
+test "a line may have 256 bytes, and no more" with scenarios {
+  with_server("--paused", () => {
+    expect ask("CLOCK".pad_end(256)) == "OK paused time=0"
+    reply = write_bytes("lab", "{"CLOCK".pad_end(257)}\n", 1s)
+    expect reply.is_closed() and reply.bytes() == "ERR line_too_long\n"
   })
 }
 

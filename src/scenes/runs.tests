@@ -2,7 +2,7 @@
 import tasks
 import server/scenarios { wait }
 import ../main { with_server }
-import ./lab { ask, send }
+import ./lab { accept, add_a, ask, send, step_by }
 
 // ## Batches
 
@@ -62,6 +62,22 @@ test "a spin that's aborted one second short is interrupted, and stays so" with 
   })
 }
 
+test "an interrupted tube is only spun again if it's presented again, from zero" with scenarios {
+  with_server("--paused", () => {
+    accept([add_a])
+    step_by(26)
+    accept(["ABORT"])
+    expect ask("STEP 1000")
+      == "OK elapsed idle time=1026 run=1 lid=closed rpm=0 queued=0 finished=1"
+    expect ask(add_a) == "ERR duplicate_id"
+    expect ask("TAKE a") == "OK a interrupted run=1 bucket=A at_speed=2/5"
+    accept([add_a])
+    expect ask("STEP 100 TUBE a")
+      == "OK reached idle time=1063 run=2 lid=closed rpm=0 queued=0 finished=1"
+    expect ask("TUBE a") == "OK a spun run=2 bucket=A at_speed=5/5"
+  })
+}
+
 test "time below full speed doesn't count toward a spin" with scenarios {
   with_server(() => {
     expect ask("ADD a 12 3000 30 urgent") == "OK"
@@ -73,6 +89,16 @@ test "time below full speed doesn't count toward a spin" with scenarios {
     expect ask("TUBE a") == "OK a waiting run=1 bucket=A at_speed=10/30"
     wait(36s)
     expect ask("TUBE a") == "OK a spun run=1 bucket=A at_speed=30/30"
+  })
+}
+
+test "the heaviest tube gets the whole of the longest and fastest spin" with scenarios {
+  with_server("--paused", () => {
+    accept(["ADD a 25.0 10000 7200 urgent"])
+    expect ask("STEP 86400 PHASE braking")
+      == "OK reached braking time=7271 run=1 lid=closed rpm=10000 queued=0 finished=0"
+    expect ask("STEP 86400 TUBE a")
+      == "OK reached idle time=7317 run=1 lid=closed rpm=0 queued=0 finished=1"
   })
 }
 
@@ -99,6 +125,23 @@ test "a held lid outlasts its caller, and any other can close it" with scenarios
     expect ask("STATUS").contains(" lid=held ")
     expect ask("CLOSE") == "OK"
     expect ask("STATUS").contains(" lid=closed ")
+  })
+}
+
+test "a rotor that a sag has stopped stays locked until a second after ABORT" with scenarios {
+  with_server("--paused", () => {
+    accept([add_a])
+    step_by(26)
+    accept(["SAG 100"])
+    expect ask("STEP 20")
+      == "OK elapsed spinning time=46 run=1 lid=closed rpm=0 queued=0 finished=0"
+    expect ask("OPEN") == "ERR lid_locked"
+    accept(["ABORT"])
+    expect ask("OPEN") == "ERR lid_locked"
+    step_by(1)
+    accept(["OPEN"])
+    expect ask("STEP 100 TUBE a")
+      == "OK reached idle time=51 run=1 lid=held rpm=0 queued=0 finished=1"
   })
 }
 

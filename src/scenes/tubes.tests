@@ -2,7 +2,7 @@
 import tasks
 import server/scenarios { wait }
 import ../main { with_server }
-import ./lab { ask, send }
+import ./lab { accept, ask, send }
 
 test "every caller sees a tube that one has presented" with scenarios {
   with_server(() => {
@@ -44,6 +44,22 @@ test "the buckets and the list show a run in progress" with scenarios {
       x waiting run=1 bucket=A at_speed=0/30
       y waiting run=1 bucket=A at_speed=0/30
       z waiting run=1 bucket=C at_speed=0/30
+      """
+  })
+}
+
+test "the list is in the order of the ids' bytes" with scenarios {
+  with_server("--paused", () => {
+    for id in ["t2", "t10", "a", "_", "A", "9", "-"] { accept(["ADD {id} 12.0 1000 5 routine"]) }
+    expect ask("LIST") == """
+      OK 7
+      - waiting
+      9 waiting
+      A waiting
+      _ waiting
+      a waiting
+      t10 waiting
+      t2 waiting
       """
   })
 }
