@@ -1,82 +1,87 @@
-// Steps the built server, where a step takes real time: callers race, and the longest step plays a
-// full queue of tubes that have been corrected to weights that are slow to balance.
-import exec
-import net
-import settings
+// Steps the built server, where a step takes real time. It checks three things, each on a new
+// server:
+// - Callers that step at once each get whole steps.
+// - The longest step plays a full queue that's slow to balance, and no caller sees part of it.
+// - A caller that closes during such a step, while it waits, changes nothing afterwards.
 import tasks
-import server/listener
+import ./harness { Caller, connect, max_queued, with_server }
 
-const max_queued = 1_000
+const options = "--paused --time-scale 1000"
 
 fn main() {
-  program = Env.get("PROGRAM") else panic("PROGRAM isn't set")
-  port = settings.port("PORT") else panic("PORT isn't set")
-  options: List<Text> = ["--listen", "127.0.0.1:{port}", "--paused", "--time-scale", "1000"]
-  command = exec.any_program(program, options)
-  :started(server) = exec.start(command, exec.Start { output: :pipe, error: :inherit })
-    else panic("the server didn't start")
-  if Exec.stream(server, :output)?.next() is none { panic("the server didn't start") }
+  with_server(options, check_steps_at_once)
+  with_server(options, check_longest_step)
+  with_server(options, check_close_during_step)
+}
 
+fn check_steps_at_once() {
   (first, second, _) = tasks.all(
-    () => step_by_sevens(port),
-    () => step_by_sevens(port),
-    () => watch_until(port, 1_400, time => time % 7 == 0),
+    () => step_by_sevens(),
+    () => step_by_sevens(),
+    () => watch_until(1_400, time => time % 7 == 0),
   )
   if (first + second).sorted() != List.filled_by(200, i => 7 * (i + 1)) {
     panic("two steps ran into each other")
   }
-
-  // One heavy tube among light ones makes the planner try every way to fill the rotor.
-  socket = net.connect("127.0.0.1", port)
-  var lab = listener.wrap_outgoing(socket.id(), 60s)
-  for i in 0..max_queued {
-    reply = ask(edit lab, "ADD t{i} 12 100 1 routine")
-    if reply != "OK" { panic("a tube got {reply}") }
-  }
-
-  leaver = net.connect("127.0.0.1", port)
-  _ = Net.write(leaver, "WAIT t0 600\n")
-  for i in reverse 0..max_queued {
-    reply = ask(edit lab, "REWEIGH t{i} {if i % 16 == 0 { 25 } else { 5 }}")
-    if reply != "OK" { panic("a correction got {reply}") }
-  }
-
-  (reply, _, _) = tasks.all(
-    () => ask(edit lab, "STEP 86400"),
-    () => watch_until(port, 87_800, time => time == 1_400),
-    () => close_during_step(leaver),
-  )
-  if reply != "OK elapsed idle time=87800 run=72 lid=closed rpm=0 queued=0 finished={max_queued}" {
-    panic("the longest step got {reply}")
-  }
-
-  if exec.stop(server, :term, 10s) is not :exited(0) { panic("the server didn't stop cleanly") }
 }
 
-// The server is too busy to read this line, or the close behind it, until the wait has ended.
-fn close_during_step(leaver: net.Conn) {
-  _ = tasks.sleep(50ms)
-  _ = Net.write(leaver, "TAKE t0\n")
-  Net.shutdown(leaver)
-  var connection = listener.wrap_outgoing(leaver.id(), 60s)
-  if not connection.read_line(256).starts_with("OK t0 spun ") { panic("a wait wasn't answered") }
-  if connection.read_line(256) != "ERR sender_closed" { panic("a close during a step was missed") }
+fn check_longest_step() {
+  var lab = connect()
+  fill_queue(edit lab)
+  make_slow_to_balance(edit lab)
+  _ = tasks.all(() => play_longest_step(edit lab), () => watch_until(86_400, time => time == 0))
+}
+
+fn check_close_during_step() {
+  var lab = connect(), leaver = connect()
+  fill_queue(edit lab)
+  leaver.send("WAIT t0 600\n")
+  make_slow_to_balance(edit lab)
+
+  // The server is too busy to read this line, or the close behind it, until the wait has ended.
+  _ = tasks.all(
+    () => play_longest_step(edit lab),
+    () => {
+      _ = tasks.sleep(50ms)
+      leaver.send("TAKE t0\n")
+      leaver.close_sending_side()
+    },
+  )
+
+  if not leaver.read_reply().starts_with("OK t0 spun ") { panic("a wait wasn't answered") }
+  if leaver.read_reply() != "ERR sender_closed" { panic("a close during a step was missed") }
+}
+
+fn fill_queue(edit lab: Caller) {
+  for i in 0..max_queued { lab.demand("ADD t{i} 12 100 1 routine", "OK") }
+}
+
+// One heavy tube among light ones makes the planner try every way to fill the rotor.
+fn make_slow_to_balance(edit lab: Caller) {
+  for i in reverse 0..max_queued {
+    lab.demand("REWEIGH t{i} {if i % 16 == 0 { 25 } else { 5 }}", "OK")
+  }
+}
+
+fn play_longest_step(edit lab: Caller) {
+  lab.demand(
+    "STEP 86400",
+    "OK elapsed idle time=86400 run=72 lid=closed rpm=0 queued=0 finished={max_queued}",
+  )
 }
 
 // Returns the time in each reply.
-fn step_by_sevens(port: net.Port) -> List<Int> {
-  socket = net.connect("127.0.0.1", port)
-  var connection = listener.wrap_outgoing(socket.id(), 60s), times = List<Int>()
-  for _ in 0..100 { times.push(time_in(ask(edit connection, "STEP 7"))) }
+fn step_by_sevens() -> List<Int> {
+  var caller = connect(), times = List<Int>()
+  for _ in 0..100 { times.push(time_in(caller.ask("STEP 7"))) }
   times
 }
 
-fn watch_until(port: net.Port, end: Int, is_between_steps: fn(Int) -> Bool) {
-  socket = net.connect("127.0.0.1", port)
-  var connection = listener.wrap_outgoing(socket.id(), 60s)
+fn watch_until(end: Int, is_between_steps: fn(Int) -> Bool) {
+  var caller = connect()
   deadline = Clock.monotonic() + 60s
   while Clock.monotonic() < deadline {
-    time = time_in(ask(edit connection, "STATUS"))
+    time = time_in(caller.ask("STATUS"))
     if time == end { return }
     if not is_between_steps(time) { panic("a caller saw time={time}, partway through a step") }
   }
@@ -87,9 +92,4 @@ fn watch_until(port: net.Port, end: Int, is_between_steps: fn(Int) -> Bool) {
 fn time_in(reply: Str) -> Int {
   word = reply.words().first_where(word => word.starts_with("time=")) else panic("got {reply}")
   word.trim_prefix("time=").to_int() else panic("got {reply}")
-}
-
-fn ask(edit connection: listener.Connection, request: Str) -> Text {
-  connection.send("{request}\n")
-  connection.read_line(256).utf8_lossy()
 }
