@@ -81,7 +81,7 @@ fn Observer.correct(edit self, edit state: Machine, edit rng: random.Rng) {
   }
 
   expect reply == "OK" or state.cycle == before.cycle
-  expect replies.describe_machine(state) == replies.describe_machine(before)
+  expect replies.for_status(state) == replies.for_status(before)
 
   // Tubes can only change buckets if the new weight unbalances the load.
   may_move = before.cycle.rotor.load is some(load) and not @is_balanced(load)
@@ -93,9 +93,9 @@ fn Observer.correct(edit self, edit state: Machine, edit rng: random.Rng) {
 fn listed(state: Machine, hides_rotor_buckets: Bool) -> List<Text> {
   state.reports().map(report => {
     if hides_rotor_buckets and report is :in_rotor(spin) {
-      replies.describe_tube(:in_rotor(Spin { ..spin, bucket: :a }))
+      replies.for_tube(:in_rotor(Spin { ..spin, bucket: :a }))
     } else {
-      replies.describe_tube(report)
+      replies.for_tube(report)
     }
   })
 }

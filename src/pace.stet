@@ -83,13 +83,13 @@ fn do_job(job: Job) -> JobReply {
 fn play_step(step: Step) -> Text {
   pass_time(state => {
     ending = steps.play(edit state, step)
-    "OK {ending.name} {replies.describe_machine(state)}"
+    replies.for_step(ending, state)
   })
 }
 
 fn reweigh(id: Str, weight: TubeWeight) -> Text {
   correction = shared_state.change(Centrifuge, (state, _) => state.reweigh(id, weight))
-  if correction is :aborted { "OK aborted" } else { "OK" }
+  replies.for_correction(correction)
 }
 
 // Makes a change in which seconds may pass, and wakes the waits for any tubes that it brought out.

@@ -1,8 +1,43 @@
-// Words what callers are told. README.md describes each form.
+// Words every reply, all but its last newline. README.md describes each form.
+import ./cycle { Correction }
 import ./loads { Bucket, Load }
 import ./machine { Machine, Report }
+import ./refusal { Refusal }
+import ./steps { Ending }
 
-pub fn describe_tube(report: Report) -> Text {
+pub const ok = "OK"
+pub const server_full = "ERR server_full"
+pub const line_too_long = "ERR line_too_long"
+
+pub fn for_refusal(refusal: Refusal) -> Text { "ERR {refusal.name}" }
+
+pub fn for_tube(report: Report) -> Text { "OK {describe_tube(report)}" }
+
+pub fn for_status(state: Machine) -> Text { "OK {describe_machine(state)}" }
+
+pub fn for_step(ending: Ending, state: Machine) -> Text {
+  "OK {ending.name} {describe_machine(state)}"
+}
+
+pub fn for_correction(correction: Correction) -> Text {
+  match correction {
+    :applied => ok
+    :aborted => "OK aborted"
+  }
+}
+
+pub fn for_clock(state: Machine) -> Text {
+  "OK {if state.is_paused() { "paused" } else { "running" }} time={state.now}"
+}
+
+pub fn for_list(state: Machine) -> Text { listing(state.reports().map(describe_tube)) }
+
+pub fn for_buckets(state: Machine) -> Text {
+  load = state.cycle.rotor.load else return listing([])
+  listing(Bucket.all.map(bucket => describe_bucket(load, bucket)))
+}
+
+fn describe_tube(report: Report) -> Text {
   status = report.status().name
   match report {
     :queued(tube) => "{tube.id} {status}"
@@ -11,22 +46,11 @@ pub fn describe_tube(report: Report) -> Text {
   }
 }
 
-pub fn describe_machine(state: Machine) -> Text {
+fn describe_machine(state: Machine) -> Text {
   rotor = state.cycle.rotor
   lid = if state.cycle.is_lid_held { "held" } else { rotor.lid.name }
   "{state.cycle.phase.name} time={state.now} run={state.run} lid={lid} rpm={rotor.speed}"
     + " queued={state.queue.entries.size} finished={state.output.size()}"
-}
-
-pub fn describe_clock(state: Machine) -> Text {
-  "{if state.is_paused() { "paused" } else { "running" }} time={state.now}"
-}
-
-pub fn list_tubes(state: Machine) -> Text { listing(state.reports().map(describe_tube)) }
-
-pub fn list_buckets(state: Machine) -> Text {
-  load = state.cycle.rotor.load else return listing([])
-  listing(Bucket.all.map(bucket => describe_bucket(load, bucket)))
 }
 
 fn describe_bucket(load: Load, bucket: Bucket) -> Text {
@@ -45,7 +69,7 @@ fn describe_bucket(load: Load, bucket: Bucket) -> Text {
 
 // The number of lines, and then the lines.
 fn listing(lines: [Text]) -> Text {
-  var text = "{lines.size}"
+  var text = "OK {lines.size}"
   for line in lines { text.add("\n{line}") }
   text
 }

@@ -10,7 +10,7 @@ with Centrifuge = machine.new(is_paused: true)
 
 fn is_shown(goal: Goal, state: Machine) -> Bool {
   match goal {
-    :phase(phase) => replies.describe_machine(state).starts_with("{phase.name} ")
+    :phase(phase) => replies.for_status(state).starts_with("OK {phase.name} ")
     :tube(id) => state.report(id)?.status() is some(:spun | :interrupted)
   }
 }
@@ -66,7 +66,7 @@ test "a step stops where a caller who looked every second would stop" (seed: u64
       expect play(edit state, step) == play_plainly(edit model, step)
     }
 
-    expect replies.describe_machine(state) == replies.describe_machine(model)
+    expect replies.for_status(state) == replies.for_status(model)
     expect state.reports() == model.reports()
   }
 }

@@ -35,8 +35,8 @@ pub fn handle_connection(edit connection: listener.Connection) {
     line = connection.read_line(max_line_size)
     reply = respond(edit connection, edit place, requests.parse(line)) catch Refusal(refusal) {
       // The caller may be speaking another protocol, so its later lines mustn't run as commands.
-      if refusal is :unknown_command { return connection.send("ERR {refusal.name}\n") }
-      "ERR {refusal.name}"
+      if refusal is :unknown_command { return connection.send("{replies.for_refusal(refusal)}\n") }
+      replies.for_refusal(refusal)
     }
 
     connection.send("{reply}\n")
@@ -59,29 +59,29 @@ fn respond(edit connection: listener.Connection, edit place: Place, request: Req
         state.hand_back(id)
       })
 
-      "OK {replies.describe_tube(report)}"
+      replies.for_tube(report)
     }
     :list => {
       tube_count = shared_state.read(Centrifuge, state => state.tube_count())
       connection.reserve_memory(tube_count * memory_per_listed_tube)
-      "OK {shared_state.read(Centrifuge, replies.list_tubes)}"
+      shared_state.read(Centrifuge, replies.for_list)
     }
-    :status => "OK {shared_state.read(Centrifuge, replies.describe_machine)}"
-    :buckets => "OK {shared_state.read(Centrifuge, replies.list_buckets)}"
+    :status => shared_state.read(Centrifuge, replies.for_status)
+    :buckets => shared_state.read(Centrifuge, replies.for_buckets)
     :abort => acknowledge(place, state => state.abort())
     :sag(seconds) => acknowledge(place, state => state.sag(seconds))
     :open => acknowledge(place, state => state.hold_lid())
     :close => acknowledge(place, state => state.release_lid())
     :pause => change(place, (state, _) => {
       state.pause()
-      "OK {replies.describe_clock(state)}"
+      replies.for_clock(state)
     })
     :resume => change(place, (state, tx) => {
       tx.wake_all(pace.clock_may_run)
       state.resume(Clock.monotonic())
-      "OK {replies.describe_clock(state)}"
+      replies.for_clock(state)
     })
-    :clock => "OK {shared_state.read(Centrifuge, replies.describe_clock)}"
+    :clock => shared_state.read(Centrifuge, replies.for_clock)
     :step(step) => {
       connection.flush()
       hand_over(place, :step(step))
@@ -111,12 +111,12 @@ fn hand_over(place: Place, job: Job) -> Text {
 
 fn acknowledge(place: Place, make_edit: pure fn(edit Machine) fails Refusal) -> Text {
   change(place, (state, _) => make_edit(edit state))
-  "OK"
+  replies.ok
 }
 
 fn reply_with(found: Report?) -> Text {
   report = found else fail Refusal.no_such_tube
-  "OK {replies.describe_tube(report)}"
+  replies.for_tube(report)
 }
 
 // A wait ends when this is dropped, even if that's because its connection broke.
@@ -179,8 +179,8 @@ fn must_make_room(place: Place) -> Bool { place.may_have_left and Places.is_crow
 // The listener calls this whenever a connection ends, unless handle_connection returned normally.
 pub fn send_goodbye(socket: net.Conn, reason: listener.EndReason) {
   match reason {
-    :full => _ = Net.write(socket, "ERR server_full\n")
-    :too_long => _ = Net.write(socket, "ERR line_too_long\n")
+    :full => _ = Net.write(socket, "{replies.server_full}\n")
+    :too_long => _ = Net.write(socket, "{replies.line_too_long}\n")
     :draining | :idle | :stopped(_) | :closed | :aborted => {}
   }
 }
