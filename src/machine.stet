@@ -2,7 +2,6 @@
 // there to the output rack. A change runs on a draft, so one that fails or panics leaves the
 // machine as it was.
 import shared_state { SharedState, Table, Visitor }
-import tasks
 import ./batching { Queue }
 import ./cycle { Correction, Cycle, Unloaded }
 import ./loads { Bucket, Seat }
@@ -14,12 +13,6 @@ import ./waits { Ticket, Waits }
 const max_tubes = 10_000
 
 pub shared port Centrifuge = SharedState<Machine>
-
-const news = tasks.Notify.new()
-
-// Woken when the tube with this id is unloaded or taken back. Each id has its own, so that those
-// who are waiting for other tubes cost nothing.
-pub fn news_of(id: Str) -> tasks.Notify { news.derive_from_text(id) }
 
 // A tube's part in a run.
 pub data Spin { tube: Tube, run: Size, bucket: Bucket, seconds_at_speed: Size }

@@ -6,8 +6,9 @@ import net
 import tasks
 import server/listener
 import server/mailbox
+import ./jobs { Jobs }
 import ./machine { Centrifuge }
-import ./pace { Jobs, TimeScale }
+import ./pace { TimeScale }
 import ./places { Places, Roster }
 import ./planner
 import ./steps
@@ -17,7 +18,7 @@ import ./talk
 claim never uses machine.Machine.tick except [pace.tick_if_due, steps.play]
 
 // No load is planned in a caller's task, where a panic would end just that connection.
-claim never uses planner.load_all except [pace.drive_clock]
+claim never uses planner.load_all except [work_in_background]
 
 data Options is cli.Cli {
   listen: net.Address,        // where callers connect
@@ -38,8 +39,13 @@ fn main() {
       port => Console.line("listening on {address.line_with_port(port)}"),
       connection => talk.handle_connection(edit connection),
       talk.send_goodbye,
-      background: () => pace.drive_clock(time_scale),
+      background: () => work_in_background(time_scale),
     )
     if not has_listened { tasks.quit(1) }
   }
+}
+
+// Runs until it's canceled.
+fn work_in_background(scale: TimeScale) {
+  tasks.cancel_when(() => pace.keep_time(scale), jobs.serve)
 }

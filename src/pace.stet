@@ -1,13 +1,8 @@
-// Drives the machine's clock: by the real one while it runs, and by steps while it's paused. All
-// of the planner's work is done in these tasks.
-import shared_state { Tx }
+// Keeps the machine's clock in step with the real one, unless it's paused.
+import shared_state
 import tasks
-import server/mailbox { Mailbox }
 import ./machine { Centrifuge, Machine }
-import ./refusal { Refusal }
-import ./replies
-import ./steps { Step }
-import ./tubes { TubeId, TubeWeight }
+import ./wakes { pass_time }
 
 // How many of the machine's seconds pass in a real one.
 pub type TimeScale = Int where 1 <= it <= 1_000
@@ -17,19 +12,6 @@ const max_turn = 20ms
 
 // Woken by a RESUME.
 pub const clock_may_run = tasks.Notify.new()
-
-// A request that may have a load planned. It's carried out here, and not in its caller's task,
-// where a limit could cut it short, and a load that failed its check wouldn't stop the server.
-pub type Job = step(Step) | reweigh(id: TubeId, weight: TubeWeight)
-
-pub type JobReply = done(reply: Text) | refused(Refusal)
-
-pub shared port Jobs = Mailbox<Job, JobReply>
-
-// Runs until it's canceled.
-pub fn drive_clock(scale: TimeScale) {
-  tasks.cancel_when(() => keep_time(scale), () => mailbox.serve(Jobs, job => do_job(job)))
-}
 
 // Runs until it's canceled. After a late wake it plays the seconds that it missed together, since
 // waiting for busy callers after each one would only put it further behind.
@@ -66,44 +48,4 @@ fn tick_if_due(edit state: Machine, scale: TimeScale, real_time: MonotonicTime) 
   claim state.now >= old state.now
 
   if next_second_due(state, scale) is some(due) and due <= real_time { state.tick() }
-}
-
-fn do_job(job: Job) -> JobReply {
-  reply = match job {
-    :step(step) => play_step(step)
-    :reweigh(id, weight) => reweigh(id, weight)
-  } catch Refusal(refusal) {
-    return :refused(refusal)
-  }
-
-  :done(reply)
-}
-
-// The step and its reply are one change, so no other caller gets in between.
-fn play_step(step: Step) -> Text {
-  pass_time(state => {
-    ending = steps.play(edit state, step)
-    replies.for_step(ending, state)
-  })
-}
-
-fn reweigh(id: Str, weight: TubeWeight) -> Text {
-  correction = shared_state.change(Centrifuge, (state, _) => state.reweigh(id, weight))
-  replies.for_correction(correction)
-}
-
-// Makes a change in which seconds may pass, and wakes the waits for any tubes that it brought out.
-fn pass_time<R: Owned, E>(play: fn(edit Machine) -> R fails E) -> R {
-  shared_state.change(Centrifuge, (state, tx) => {
-    finished = state.output.size()
-    played = play(edit state)
-    if state.output.size() > finished { wake_waits_for_finished(state, edit tx) }
-    played
-  })
-}
-
-fn wake_waits_for_finished(state: Machine, edit tx: Tx) {
-  state.waits.by_serial.each((_, awaited) => {
-    if state.output.has(awaited.id) { tx.wake_all(machine.news_of(awaited.id)) }
-  })
 }

@@ -3,13 +3,15 @@ import net
 import shared_state { Tx }
 import server/listener
 import server/mailbox
+import ./jobs { Job, Jobs }
 import ./machine { Centrifuge, Machine, Report }
-import ./pace { Job, Jobs }
+import ./pace
 import ./places { Place, Places }
 import ./refusal { Refusal }
 import ./replies
 import ./requests { Request }
 import ./waits { Ticket }
+import ./wakes
 
 const max_line_size = 256
 const memory_per_listed_tube = 512
@@ -55,7 +57,7 @@ fn respond(edit connection: listener.Connection, edit place: Place, request: Req
     }
     :hand_back(id) => {
       report = change(place, (state, tx) => {
-        tx.wake_all(machine.news_of(id))
+        tx.wake_all(wakes.news_of(id))
         state.hand_back(id)
       })
 
@@ -149,7 +151,7 @@ fn wait_for_tube(
   // A wait that's answered at once doesn't look for a close.
   if has_stopped_waiting(ticket) { return }
 
-  news = machine.news_of(id)
+  news = wakes.news_of(id)
   deadline = Clock.monotonic() + limit
   connection.flush()
   while Clock.monotonic() < deadline and not listener.is_draining() {

@@ -1,8 +1,8 @@
 // These tests provide the machine themselves, to look at what it keeps that no caller can see.
 import net
 import random
+import tasks
 import server/scenarios { wait, write_bytes }
-import ./pace
 import ./places { Roster }
 
 with Centrifuge = machine.new(), Places = Roster(4), Jobs = mailbox.new()
@@ -15,7 +15,7 @@ fn serve() -> u8 {
     _ => {},
     connection => handle_connection(edit connection),
     send_goodbye,
-    background: () => pace.drive_clock(10),
+    background: () => tasks.cancel_when(() => pace.keep_time(10), jobs.serve),
   )
   0
 }
