@@ -10,7 +10,7 @@ import ./places { Place, Places }
 import ./refusal { Refusal }
 import ./replies
 import ./requests { Request }
-import ./waits { Ticket }
+import ./waiter
 import ./wakes
 
 const max_line_size = 256
@@ -25,7 +25,7 @@ pub const options: listener.Options = listener.Options {
 
 pub fn handle_connection(edit connection: listener.Connection) {
   // Apart from its own waits, a caller can only change the machine in two ways.
-  claim never uses shared_state.change except [change, begin_wait, end_wait]
+  claim never uses shared_state.change except [change, waiter.begin_wait, waiter.end_wait]
   claim never uses Jobs except [hand_over]
 
   // Both go by its place, and it never gets a fresh one.
@@ -51,9 +51,8 @@ fn respond(edit connection: listener.Connection, edit place: Place, request: Req
     :reweigh(id, weight) => hand_over(place, :reweigh(id, weight))
     :tube(id) => reply_with(shared_state.read(Centrifuge, state => state.report(id)))
     :wait(id, seconds) => {
-      wait = begin_wait(id)
-      wait_for_tube(edit connection, edit place, id, wait.ticket, Duration.from_seconds(seconds))
-      reply_with(report_by(wait.ticket))
+      limit = Duration.from_seconds(seconds)
+      reply_with(waiter.wait_for_tube(edit connection, edit place, id, limit))
     }
     :hand_back(id) => {
       report = change(place, (state, tx) => {
@@ -120,63 +119,6 @@ fn reply_with(found: Report?) -> Text {
   report = found else fail Refusal.no_such_tube
   replies.for_tube(report)
 }
-
-// A wait ends when this is dropped, even if that's because its connection broke.
-unique type Wait { ticket: Ticket } cleanup end_wait(ticket)
-
-fn begin_wait(id: Str) -> Wait {
-  Wait { ticket: shared_state.change(Centrifuge, (state, _) => state.begin_wait(id)) }
-}
-
-fn end_wait(ticket: Ticket) {
-  shared_state.change(Centrifuge, (state, _) => state.end_wait(ticket))
-}
-
-fn report_by(ticket: Ticket) -> Report? {
-  shared_state.read(Centrifuge, state => state.report_by(ticket))
-}
-
-// Returns once the tube isn't waiting, the time is up or the server is shutting down. A caller that
-// has closed its sending side may still be reading, so it only loses its place to a crowd.
-fn wait_for_tube(
-  edit connection: listener.Connection,
-  edit place: Place,
-  id: Str,
-  ticket: Ticket,
-  limit: Duration,
-) {
-  // No close that it sees goes unrecorded.
-  claim if listener.Connection.wait_for returned :peer_closed { place.may_have_left }
-
-  // A wait that's answered at once doesn't look for a close.
-  if has_stopped_waiting(ticket) { return }
-
-  news = wakes.news_of(id)
-  deadline = Clock.monotonic() + limit
-  connection.flush()
-  while Clock.monotonic() < deadline and not listener.is_draining() {
-    if place.may_have_left { place.wake_when_crowded(news) }
-
-    // A shutdown doesn't wake this wait, so it's made a second at a time.
-    outcome = connection.wait_for(
-      news,
-      min(deadline - Clock.monotonic(), 1s),
-      () => has_stopped_waiting(ticket) or must_make_room(place),
-    )
-
-    // This is only reported once, so it's kept for the connection's later waits too.
-    if outcome is :peer_closed { place.note_close() }
-    if has_stopped_waiting(ticket) { break }
-    if must_make_room(place) { fail listener.EndReason.full }
-  }
-
-  // The wait can end with a close still unread, behind lines that came while the server was busy.
-  if connection.wait_for(news, 0s, () => false) is :peer_closed { place.note_close() }
-}
-
-fn has_stopped_waiting(ticket: Ticket) -> Bool { report_by(ticket)?.status() != :waiting }
-
-fn must_make_room(place: Place) -> Bool { place.may_have_left and Places.is_crowded() }
 
 // The listener calls this whenever a connection ends, unless handle_connection returned normally.
 pub fn send_goodbye(socket: net.Conn, reason: listener.EndReason) {

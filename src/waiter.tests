@@ -1,9 +1,12 @@
 // These tests provide the machine themselves, to look at what it keeps that no caller can see.
 import net
 import random
-import tasks
+import server/mailbox
 import server/scenarios { wait, write_bytes }
+import ./jobs { Jobs }
+import ./pace
 import ./places { Roster }
+import ./talk
 
 with Centrifuge = machine.new(), Places = Roster(4), Jobs = mailbox.new()
 
@@ -11,16 +14,17 @@ fn serve() -> u8 {
   _ = listener.serve(
     "127.0.0.1",
     scenarios.port,
-    options,
+    talk.options,
     _ => {},
-    connection => handle_connection(edit connection),
-    send_goodbye,
+    connection => talk.handle_connection(edit connection),
+    talk.send_goodbye,
     background: () => tasks.cancel_when(() => pace.keep_time(10), jobs.serve),
   )
   0
 }
 
-fn send(connection: Str, text: Str) { _ = write_bytes(connection, text, 10ms) }
+// Sends text, and ignores the reply.
+fn tell(connection: Str, text: Str) { _ = write_bytes(connection, text, 10ms) }
 
 fn awaited_count() -> Int {
   shared_state.read(Centrifuge, state => state.waits.by_serial.size())
@@ -28,8 +32,8 @@ fn awaited_count() -> Int {
 
 test "nothing is kept of a taken tube, however its waits ended" with scenarios {
   scenarios.run(serve, () => {
-    send("lab", "OPEN\nADD a 12 200 5 urgent\n")
-    send(
+    tell("lab", "OPEN\nADD a 12 200 5 urgent\n")
+    tell(
       "caller",
       each("WAIT a 1\n", "WAIT a 60\n", "WAIT a 60\nTAKE a\n", "WAIT a 1\nWAIT a 60\n"),
     )
@@ -37,7 +41,7 @@ test "nothing is kept of a taken tube, however its waits ended" with scenarios {
 
     if each(false, true) { scenarios.close("caller") }
     wait(2s)
-    send("lab", each("TAKE a\n", "CLOSE\nWAIT a 60\nTAKE a\n"))
+    tell("lab", each("TAKE a\n", "CLOSE\nWAIT a 60\nTAKE a\n"))
     wait(5s)
     expect shared_state.read(Centrifuge, state => state.tube_count()) == 0
     expect awaited_count() == 0
@@ -46,13 +50,13 @@ test "nothing is kept of a taken tube, however its waits ended" with scenarios {
 
 test "nothing is kept for a wait whose connection is ended under it" with scenarios {
   scenarios.run(serve, () => {
-    send("lab", "OPEN\nADD a 12 200 5 urgent\n")
-    send("gone", "WAIT a 7200\n")
+    tell("lab", "OPEN\nADD a 12 200 5 urgent\n")
+    tell("gone", "WAIT a 7200\n")
     scenarios.close("gone")
     wait(2s)
     expect awaited_count() == 1
 
-    for newcomer in ["first", "second"] { send(newcomer, "STATUS\n") }
+    for newcomer in ["first", "second"] { tell(newcomer, "STATUS\n") }
     expect awaited_count() == 0
   })
 }
@@ -60,15 +64,15 @@ test "nothing is kept for a wait whose connection is ended under it" with scenar
 test "a crowd displaces a closed caller at once, whichever tube it waits for by then"
     with scenarios {
   scenarios.run(serve, () => {
-    send("lab", "OPEN\nADD a 12 200 5 urgent\nADD b 12 200 5 urgent\n")
-    send("first", "STATUS\n")
+    tell("lab", "OPEN\nADD a 12 200 5 urgent\nADD b 12 200 5 urgent\n")
+    tell("first", "STATUS\n")
     gone = net.connect("127.0.0.1", scenarios.port)
     _ = Net.write(gone, each("WAIT a 60\n", "WAIT a 1\nWAIT b 60\n"))
     Net.shutdown(gone)
     wait(1200ms)
     expect awaited_count() == 1
 
-    send("second", "STATUS\n")
+    tell("second", "STATUS\n")
     expect awaited_count() == 0
   })
 }
@@ -91,13 +95,13 @@ test "no request wakes a caller that's waiting for another tube" (seed: u64)
     with scenarios, Centrifuge = machine.new(is_paused: true) {
   var rng = random.new(seed)
   scenarios.run(serve, () => {
-    send("lab", "ADD slow 12 100 5 routine\n")
-    send("bystander", "WAIT slow 60\n")
+    tell("lab", "ADD slow 12 100 5 routine\n")
+    tell("bystander", "WAIT slow 60\n")
     scenarios.close("bystander")
     wait(10ms)
     before = bystander_wakes()
 
-    // `send` lingers for a reply, and these all have to come within a second.
+    // `tell` lingers for a reply, and these all have to come within a second.
     caller = net.connect("127.0.0.1", scenarios.port)
     for _ in 0..11 {
       _ = Net.write(caller, "{draw_request(edit rng)}\n")
