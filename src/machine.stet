@@ -53,7 +53,7 @@ pub type Machine {
   }
 
   // A tube only leaves by being taken, and what's been reported of a finished one doesn't change.
-  claim every method except [hand_back] {
+  claim every method except [take_tube] {
     every id: Text {
       (not (old self).has(id) or @has(id))
         and (not old @output.has(id) or @output.get(id) == old @output.get(id))
@@ -339,7 +339,7 @@ pub fn Machine.reweigh(edit self, id: Str, weight: TubeWeight) -> Correction {
 }
 
 // Hands a tube back, from the queue or the output rack, and returns its last report.
-pub fn Machine.hand_back(edit self, id: Str) -> Report {
+pub fn Machine.take_tube(edit self, id: Str) -> Report {
   claim succeeds == ((old self).has(id) and not old @cycle.has(id))
   claim if succeeds { result == (old self).report(id) } else { identical(self, old self) }
   claim if succeeds {

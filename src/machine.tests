@@ -41,7 +41,7 @@ fn Observer.act(edit self, edit state: Machine, edit rng: random.Rng) {
     0..=44 => @present(edit state, random_tube(edit rng))
     45..=79 => {
       id = "t{rng.below(60)}"
-      _ = state.hand_back(id)
+      _ = state.take_tube(id)
       expect @tubes.swap_remove(id) is not none
     }
     80..=82 => {

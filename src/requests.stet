@@ -9,7 +9,7 @@ pub type Request =
   | reweigh(id: TubeId, weight: TubeWeight)
   | tube(TubeId)
   | wait(id: TubeId, seconds: Seconds)
-  | hand_back(TubeId)
+  | take_tube(TubeId)
   | list
   | status
   | buckets
@@ -35,7 +35,7 @@ pub fn parse(line: [u8]) -> Request {
     ["REWEIGH", id, grams] => :reweigh(parse_id(id), parse_weight(grams))
     ["TUBE", id] => :tube(parse_id(id))
     ["WAIT", id, seconds] => :wait(parse_id(id), parse_seconds(seconds))
-    ["TAKE", id] => :hand_back(parse_id(id))
+    ["TAKE", id] => :take_tube(parse_id(id))
     ["LIST"] => :list
     ["STATUS"] => :status
     ["BUCKETS"] => :buckets

@@ -35,7 +35,7 @@ fn act(edit state: Machine, edit rng: random.Rng) {
       recipe: Recipe { rpm: 400, seconds: Seconds(1 + rng.below(2)) },
       urgency: if rng.below(4) == 0 { :routine } else { :urgent },
     })
-    4 => _ = state.hand_back(draw_id(edit rng))
+    4 => _ = state.take_tube(draw_id(edit rng))
     5 => state.abort()
     6 => state.sag(3)
     7 => state.hold_lid()

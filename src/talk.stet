@@ -25,8 +25,12 @@ pub const options: listener.Options = listener.Options {
 
 pub fn handle_connection(edit connection: listener.Connection) {
   // Apart from its own waits, a caller can only change the machine in two ways.
-  claim never uses shared_state.change except [change, waiter.begin_wait, waiter.end_wait]
-  claim never uses Jobs except [hand_over]
+  claim never uses shared_state.change except [
+    change_unless_closed,
+    waiter.begin_wait,
+    waiter.end_wait,
+  ]
+  claim never uses Jobs except [submit_job_unless_closed]
 
   // Both go by its place, and it never gets a fresh one.
   claim Places.enter.calls.size <= 1
@@ -47,17 +51,20 @@ pub fn handle_connection(edit connection: listener.Connection) {
 
 fn respond(edit connection: listener.Connection, edit place: Place, request: Request) -> Text {
   match request {
-    :add(tube) => acknowledge(place, state => state.add(tube))
-    :reweigh(id, weight) => hand_over(place, :reweigh(id, weight))
-    :tube(id) => reply_with(shared_state.read(Centrifuge, state => state.report(id)))
+    :add(tube) => {
+      change_unless_closed(place, (state, _) => state.add(tube))
+      replies.ok
+    }
+    :reweigh(id, weight) => submit_job_unless_closed(place, :reweigh(id, weight))
+    :tube(id) => reply_with_report(shared_state.read(Centrifuge, state => state.report(id)))
     :wait(id, seconds) => {
       limit = Duration.from_seconds(seconds)
-      reply_with(waiter.wait_for_tube(edit connection, edit place, id, limit))
+      reply_with_report(waiter.wait_for_tube(edit connection, edit place, id, limit))
     }
-    :hand_back(id) => {
-      report = change(place, (state, tx) => {
+    :take_tube(id) => {
+      report = change_unless_closed(place, (state, tx) => {
         tx.wake_all(wakes.news_of(id))
-        state.hand_back(id)
+        state.take_tube(id)
       })
 
       replies.for_tube(report)
@@ -69,15 +76,27 @@ fn respond(edit connection: listener.Connection, edit place: Place, request: Req
     }
     :status => shared_state.read(Centrifuge, replies.for_status)
     :buckets => shared_state.read(Centrifuge, replies.for_buckets)
-    :abort => acknowledge(place, state => state.abort())
-    :sag(seconds) => acknowledge(place, state => state.sag(seconds))
-    :open => acknowledge(place, state => state.hold_lid())
-    :close => acknowledge(place, state => state.release_lid())
-    :pause => change(place, (state, _) => {
+    :abort => {
+      change_unless_closed(place, (state, _) => state.abort())
+      replies.ok
+    }
+    :sag(seconds) => {
+      change_unless_closed(place, (state, _) => state.sag(seconds))
+      replies.ok
+    }
+    :open => {
+      change_unless_closed(place, (state, _) => state.hold_lid())
+      replies.ok
+    }
+    :close => {
+      change_unless_closed(place, (state, _) => state.release_lid())
+      replies.ok
+    }
+    :pause => change_unless_closed(place, (state, _) => {
       state.pause()
       replies.for_clock(state)
     })
-    :resume => change(place, (state, tx) => {
+    :resume => change_unless_closed(place, (state, tx) => {
       tx.wake_all(pace.clock_may_run)
       state.resume(Clock.monotonic())
       replies.for_clock(state)
@@ -85,19 +104,24 @@ fn respond(edit connection: listener.Connection, edit place: Place, request: Req
     :clock => shared_state.read(Centrifuge, replies.for_clock)
     :step(step) => {
       connection.flush()
-      hand_over(place, :step(step))
+      submit_job_unless_closed(place, :step(step))
     }
   }
 }
 
-fn change<R: Owned>(place: Place, make_edit: fn(edit Machine, edit Tx) -> R fails Refusal) -> R {
+// Changes the machine at once, in this caller's own task.
+fn change_unless_closed<R: Owned>(
+  place: Place,
+  make_edit: fn(edit Machine, edit Tx) -> R fails Refusal,
+) -> R {
   claim if place.may_have_left { shared_state.change never called }
 
   if place.may_have_left { fail Refusal.sender_closed }
   shared_state.change(Centrifuge, make_edit)
 }
 
-fn hand_over(place: Place, job: Job) -> Text {
+// Has the background task carry out a job, and waits for its reply.
+fn submit_job_unless_closed(place: Place, job: Job) -> Text {
   claim if place.may_have_left { mailbox.call never called }
 
   if place.may_have_left { fail Refusal.sender_closed }
@@ -110,12 +134,7 @@ fn hand_over(place: Place, job: Job) -> Text {
   }
 }
 
-fn acknowledge(place: Place, make_edit: pure fn(edit Machine) fails Refusal) -> Text {
-  change(place, (state, _) => make_edit(edit state))
-  replies.ok
-}
-
-fn reply_with(found: Report?) -> Text {
+fn reply_with_report(found: Report?) -> Text {
   report = found else fail Refusal.no_such_tube
   replies.for_tube(report)
 }
