@@ -4,8 +4,9 @@
 import shared_state { SharedState, Table, Visitor }
 import ./batching { Queue }
 import ./cycle { Correction, Cycle, Unloaded }
-import ./loads { Bucket, Seat }
+import ./loads { Seat }
 import ./refusal { Refusal }
+import ./reports { Report, Spin }
 import ./rotor { Rotor }
 import ./tubes { Seconds, Tube, TubeWeight }
 import ./waits { Ticket, Waits }
@@ -13,9 +14,6 @@ import ./waits { Ticket, Waits }
 const max_tubes = 10_000
 
 pub shared port Centrifuge = SharedState<Machine>
-
-// A tube's part in a run.
-pub data Spin { tube: Tube, run: Size, bucket: Bucket, seconds_at_speed: Size }
 
 // When the machine's clock was last set going, by the real clock and by its own.
 pub data Start { real_time: MonotonicTime, machine_time: Size }
@@ -159,38 +157,6 @@ pub fn new(is_paused: Bool = false) -> SharedState<Machine> {
 }
 
 // ## Where the tubes are
-
-pub type Report = queued(Tube) | in_rotor(Spin) | finished(Spin)
-
-pub type Status = waiting | spun | interrupted
-
-pub fn Report.id(self) -> Str {
-  match self {
-    :queued(tube) => tube.id
-    :in_rotor(spin) | :finished(spin) => spin.tube.id
-  }
-}
-
-spec fn Report.tube(self) -> Tube {
-  match self {
-    :queued(tube) => tube
-    :in_rotor(spin) | :finished(spin) => spin.tube
-  }
-}
-
-pub fn Report.status(self) -> Status {
-  claim (result is :spun)
-    == (self is :finished(spin) and spin.seconds_at_speed >= spin.tube.recipe.seconds)
-
-  match self {
-    :queued(_) | :in_rotor(_) => :waiting
-    :finished(spin) => if spin.seconds_at_speed >= spin.tube.recipe.seconds {
-      :spun
-    } else {
-      :interrupted
-    }
-  }
-}
 
 pub fn Machine.report(self, id: Str) -> Report? {
   claim (result is not none) == @has(id)

@@ -1,8 +1,9 @@
 // Plays random days at the lab, watched by an observer that keeps its own books. It reads only what
 // a caller could: the speed, the lid, the buckets and the reports.
 import random
-import ./loads { Load }
+import ./loads { Bucket, Load }
 import ./replies
+import ./reports { Status }
 import ./tubes { Grams, Recipe, TubeWeight }
 
 const recipes = [

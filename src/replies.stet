@@ -1,8 +1,9 @@
 // Words every reply, all but its last newline. README.md describes each form.
 import ./cycle { Correction }
 import ./loads { Bucket, Load }
-import ./machine { Machine, Report }
+import ./machine { Machine }
 import ./refusal { Refusal }
+import ./reports { Report }
 import ./steps { Ending }
 
 pub const ok = "OK"

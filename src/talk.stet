@@ -4,11 +4,12 @@ import shared_state { Tx }
 import server/listener
 import server/mailbox
 import ./jobs { Job, Jobs }
-import ./machine { Centrifuge, Machine, Report }
+import ./machine { Centrifuge, Machine }
 import ./pace
 import ./places { Place, Places }
 import ./refusal { Refusal }
 import ./replies
+import ./reports { Report }
 import ./requests { Request }
 import ./waiter
 import ./wakes

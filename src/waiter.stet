@@ -2,8 +2,9 @@
 import shared_state
 import tasks
 import server/listener
-import ./machine { Centrifuge, Report }
+import ./machine { Centrifuge }
 import ./places { Place, Places }
+import ./reports { Report }
 import ./waits { Ticket }
 import ./wakes
 

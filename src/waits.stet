@@ -1,7 +1,7 @@
 // The waits that are under way. A finished tube that's taken leaves its last report here, for just
 // as long as someone is still waiting for it.
 import shared_state { Table, Visitor }
-import ./machine { Spin }
+import ./reports { Spin }
 
 // Stands for one wait, for the tube that has this serial number.
 pub data Ticket { serial: Size, number: Size }
