@@ -3,7 +3,7 @@
 // wouldn't stop the server.
 import shared_state
 import server/mailbox { Mailbox }
-import ./machine { Centrifuge }
+import ./centrifuge { Centrifuge }
 import ./refusal { Refusal }
 import ./replies
 import ./steps { Step }

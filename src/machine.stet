@@ -1,7 +1,6 @@
-// The whole machine, which all callers share. A tube moves from the queue to the rotor, and from
-// there to the output rack. A change runs on a draft, so one that fails or panics leaves the
-// machine as it was.
-import shared_state { SharedState, Table, Visitor }
+// The state of the whole machine, and the changes to it. A tube moves from the queue to the rotor,
+// and from there to the output rack, where it stays until it's taken.
+import shared_state { Table, Visitor }
 import ./batching { Queue }
 import ./cycle { Correction, Cycle, Unloaded }
 import ./loads { Seat }
@@ -12,8 +11,6 @@ import ./tubes { Seconds, Tube, TubeWeight }
 import ./waits { Ticket, Waits }
 
 const max_tubes = 10_000
-
-pub shared port Centrifuge = SharedState<Machine>
 
 // When the machine's clock was last set going, by the real clock and by its own.
 pub data Start { real_time: MonotonicTime, machine_time: Size }
@@ -144,16 +141,12 @@ spec fn has_moved_for(seconds: Int, before: Rotor, after: Rotor) -> Bool {
     }
 }
 
-fn Machine.visit_tables(edit self, edit visitor: Visitor) {
+pub fn Machine.new() -> Machine { Machine {} }
+
+pub fn Machine.visit_tables(edit self, edit visitor: Visitor) {
   @output.visit(edit visitor)
   @serials.visit(edit visitor)
   @waits.visit_tables(edit visitor)
-}
-
-pub fn new(is_paused: Bool = false) -> SharedState<Machine> {
-  var state = Machine {}
-  if not is_paused { state.resume(Clock.monotonic()) }
-  shared_state.new(state, Machine.visit_tables)
 }
 
 // ## Where the tubes are

@@ -6,8 +6,9 @@ import net
 import tasks
 import server/listener
 import server/mailbox
+import ./centrifuge { Centrifuge }
 import ./jobs { Jobs }
-import ./machine { Centrifuge }
+import ./machine
 import ./pace { TimeScale }
 import ./places { Places, Roster }
 import ./planner
@@ -29,7 +30,7 @@ data Options is cli.Cli {
 // The exit code is 2 for a bad option, and 1 for any other failure.
 fn main() {
   Options { listen: address, time_scale, paused } = cli.read<Options>("centrifuge")
-  with Centrifuge = machine.new(is_paused: paused),
+  with Centrifuge = centrifuge.new(is_paused: paused),
       Jobs = mailbox.new(),
       Places = Roster(talk.options.effective_max_connections()) {
     has_listened = listener.serve(

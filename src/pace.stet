@@ -1,7 +1,8 @@
 // Keeps the machine's clock in step with the real one, unless it's paused.
 import shared_state
 import tasks
-import ./machine { Centrifuge, Machine }
+import ./centrifuge { Centrifuge }
+import ./machine { Machine }
 import ./wakes { pass_time }
 
 // How many of the machine's seconds pass in a real one.

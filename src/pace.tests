@@ -1,7 +1,7 @@
 import clock { FakeClock }
 import sim
 
-with Centrifuge = machine.new()
+with Centrifuge = centrifuge.new()
 
 fn machine_time() -> Int { shared_state.read(Centrifuge, state => state.now) }
 

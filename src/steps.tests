@@ -2,11 +2,11 @@
 // could: STATUS and a tube's report.
 import random
 import shared_state
-import ./machine { Centrifuge }
+import ./centrifuge { Centrifuge }
 import ./replies
 import ./tubes { Recipe, Seconds, Tube }
 
-with Centrifuge = machine.new(is_paused: true)
+with Centrifuge = centrifuge.new(is_paused: true)
 
 fn is_shown(goal: Goal, state: Machine) -> Bool {
   match goal {

@@ -3,8 +3,9 @@ import net
 import shared_state { Tx }
 import server/listener
 import server/mailbox
+import ./centrifuge { Centrifuge }
 import ./jobs { Job, Jobs }
-import ./machine { Centrifuge, Machine }
+import ./machine { Machine }
 import ./pace
 import ./places { Place, Places }
 import ./refusal { Refusal }

@@ -2,7 +2,7 @@
 import shared_state
 import tasks
 import server/listener
-import ./machine { Centrifuge }
+import ./centrifuge { Centrifuge }
 import ./places { Place, Places }
 import ./reports { Report }
 import ./waits { Ticket }

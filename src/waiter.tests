@@ -8,7 +8,7 @@ import ./pace
 import ./places { Roster }
 import ./talk
 
-with Centrifuge = machine.new(), Places = Roster(4), Jobs = mailbox.new()
+with Centrifuge = centrifuge.new(), Places = Roster(4), Jobs = mailbox.new()
 
 fn serve() -> u8 {
   _ = listener.serve(
@@ -92,7 +92,7 @@ fn draw_request(edit rng: random.Rng) -> Text {
 fn bystander_wakes() -> Int { Places.is_crowded.calls.size }
 
 test "no request wakes a caller that's waiting for another tube" (seed: u64)
-    with scenarios, Centrifuge = machine.new(is_paused: true) {
+    with scenarios, Centrifuge = centrifuge.new(is_paused: true) {
   var rng = random.new(seed)
   scenarios.run(serve, () => {
     tell("lab", "ADD slow 12 100 5 routine\n")

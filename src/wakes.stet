@@ -1,7 +1,8 @@
 // Wakes the callers that are waiting for a tube, when there's news of it.
 import shared_state { Tx }
 import tasks
-import ./machine { Centrifuge, Machine }
+import ./centrifuge { Centrifuge }
+import ./machine { Machine }
 
 const news = tasks.Notify.new()
 
