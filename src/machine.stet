@@ -1,5 +1,5 @@
 // The state of the whole machine, and the changes to it. A tube moves from the queue to the rotor,
-// and from there to the output rack, where it stays until it's taken.
+// and from there to the rack, where it stays until it's taken.
 import shared_state { Table, Visitor }
 import ./batching { Queue }
 import ./cycle { Correction, Cycle, Unloaded }
@@ -21,7 +21,7 @@ pub type Machine {
   pub readonly queue: Frozen<Queue> = Frozen.of(Queue()),  // Only copied by changes that edit it.
   pub readonly cycle: Cycle = Cycle(),
   pub readonly run: Size = 0,  // The number of the latest run. The first is 1.
-  pub readonly output: Table<Text, Spin> = Table(),
+  pub readonly rack: Table<Text, Spin> = Table(),
   pub readonly waits: Waits = Waits(),
   presented: Size = 0,                   // How many tubes have been accepted.
   serials: Table<Text, Size> = Table(),  // For each tube, how many were accepted before it.
@@ -31,12 +31,12 @@ pub type Machine {
 
   // No tube is in two places.
   claim every id: Text {
-    Int(@queue.has(id)) + Int(@cycle.has(id)) + Int(@output.has(id)) <= 1
+    Int(@queue.has(id)) + Int(@cycle.has(id)) + Int(@rack.has(id)) <= 1
   }
 
   // The rack files each tube under its own id.
   claim every id: Text {
-    if @output.get(id) is some(spin) { spin.tube.id == id }
+    if @rack.get(id) is some(spin) { spin.tube.id == id }
   }
 
   // Every tube is one that a caller presented, with the same weight, recipe and urgency, unless
@@ -51,7 +51,7 @@ pub type Machine {
   claim every method except [take_tube] {
     every id: Text {
       (not (old self).has(id) or @has(id))
-        and (not old @output.has(id) or @output.get(id) == old @output.get(id))
+        and (not old @rack.has(id) or @rack.get(id) == old @rack.get(id))
     }
   }
 
@@ -102,7 +102,7 @@ pub type Machine {
   // Only the passing of time brings a tube out, and `tick` says what it comes out with.
   claim every method except [tick, advance_run] {
     every id: Text {
-      if @output.has(id) { @output.get(id) == old @output.get(id) }
+      if @rack.has(id) { @rack.get(id) == old @rack.get(id) }
     }
   }
 
@@ -144,7 +144,7 @@ spec fn has_moved_for(seconds: Int, before: Rotor, after: Rotor) -> Bool {
 pub fn Machine.new() -> Machine { Machine {} }
 
 pub fn Machine.visit_tables(edit self, edit visitor: Visitor) {
-  @output.visit(edit visitor)
+  @rack.visit(edit visitor)
   @serials.visit(edit visitor)
   @waits.visit_tables(edit visitor)
 }
@@ -154,13 +154,13 @@ pub fn Machine.visit_tables(edit self, edit visitor: Visitor) {
 pub fn Machine.report(self, id: Str) -> Report? {
   claim (result is not none) == @has(id)
   claim if result is some(report) { report.tube().id == id and @holds(report.tube()) }
-  claim (result is some(:finished(_))) == @output.has(id)
-  claim if result is some(:finished(spin)) { @output.get(id) == spin }
+  claim (result is some(:finished(_))) == @rack.has(id)
+  claim if result is some(:finished(spin)) { @rack.get(id) == spin }
   claim if result is some(:in_rotor(spin)) {
     spin.seconds_at_speed == @cycle.rotor.seconds_at_speed
   }
 
-  if @output.get(id) is some(spin) { return :finished(spin) }
+  if @rack.get(id) is some(spin) { return :finished(spin) }
   if @queue.find(id) is some(tube) { return :queued(tube) }
 
   load = try @cycle.rotor.load
@@ -174,11 +174,11 @@ pub fn Machine.report_by(self, ticket: Ticket) -> Report? {
   :finished(try awaited.taken)
 }
 
-fn Machine.has(self, id: Str) -> Bool { @queue.has(id) or @cycle.has(id) or @output.has(id) }
+fn Machine.has(self, id: Str) -> Bool { @queue.has(id) or @cycle.has(id) or @rack.has(id) }
 
 // It has this very tube, and not just one with its id.
 spec fn Machine.holds(self, tube: Tube) -> Bool {
-  @queue.holds(tube) or @cycle.holds(tube) or @output.get(tube.id)?.tube == tube
+  @queue.holds(tube) or @cycle.holds(tube) or @rack.get(tube.id)?.tube == tube
 }
 
 // Every tube in the machine, in order of id.
@@ -188,7 +188,7 @@ pub fn Machine.reports(self) -> List<Report> {
     for seat in load.seats { reports.push(:in_rotor(@spin_so_far(seat))) }
   }
 
-  @output.each((_, spin) => reports.push(:finished(spin)))
+  @rack.each((_, spin) => reports.push(:finished(spin)))
   reports.sort_by(report => report.id())
   reports
 }
@@ -199,7 +199,7 @@ fn Machine.spin_so_far(self, seat: Seat) -> Spin {
 }
 
 pub fn Machine.tube_count(self) -> Int {
-  @queue.entries.size + (@cycle.rotor.load?.seats.size else 0) + @output.size()
+  @queue.entries.size + (@cycle.rotor.load?.seats.size else 0) + @rack.size()
 }
 
 // ## Changes
@@ -297,7 +297,7 @@ pub fn Machine.reweigh(edit self, id: Str, weight: TubeWeight) -> Correction {
   }
 }
 
-// Hands a tube back, from the queue or the output rack, and returns its last report.
+// Removes a tube from the queue or the rack, and returns its last report.
 pub fn Machine.take_tube(edit self, id: Str) -> Report {
   claim succeeds == ((old self).has(id) and not old @cycle.has(id))
   claim if succeeds { result == (old self).report(id) } else { identical(self, old self) }
@@ -310,7 +310,7 @@ pub fn Machine.take_tube(edit self, id: Str) -> Report {
     :queued(_) => @queue.edit_value(queue => queue.remove(id))
     :in_rotor(_) => fail Refusal.in_rotor
     :finished(spin) => {
-      @output.remove(id)
+      @rack.remove(id)
       @waits.keep_if_awaited(@serials.at(id), spin)
     }
   }
@@ -378,7 +378,7 @@ pub fn Machine.tick(edit self) {
 
   // A tube comes out with the time that the rotor counted, at that tube's own speed.
   claim every id: Text {
-    if not old @output.has(id) and @output.get(id) is some(spin) {
+    if not old @rack.has(id) and @rack.get(id) is some(spin) {
       old @cycle.rotor.load is some(load)
         and load.holds(spin.tube)
         and spin.tube.recipe == load.recipe
@@ -403,7 +403,7 @@ pub fn Machine.tick(edit self) {
 
   // A load that has just come out can't be the next one too, since its tubes are in the rack.
   prove if is_unloaded and old @cycle.rotor.load is some(load) {
-    @output.has(load.seats[0].tube.id) and @cycle.rotor.load != load
+    @rack.has(load.seats[0].tube.id) and @cycle.rotor.load != load
   }
 }
 
@@ -411,12 +411,12 @@ fn Machine.advance_run(edit self) {
   claim every id: Text { @has(id) == (old self).has(id) }
 
   @now += 1
-  if @cycle.tick() is some(unloaded) { shelve(edit @output, unloaded, @run) }
+  if @cycle.tick() is some(unloaded) { shelve(edit @rack, unloaded, @run) }
 }
 
 fn Machine.begin_run_if_due(edit self) {
   claim every id: Text { @has(id) == (old self).has(id) }
-  claim identical(@output, old @output) and @now == old @now
+  claim identical(@rack, old @rack) and @now == old @now
 
   if @cycle.can_begin() and @queue.edit_value(queue => queue.take_load(@now)) is some(load) {
     @cycle.begin(load)
@@ -424,14 +424,14 @@ fn Machine.begin_run_if_due(edit self) {
   }
 }
 
-fn shelve(edit output: Table<Text, Spin>, unloaded: Unloaded, run: Size) {
-  claim is_shelved(old output, output, unloaded, unloaded.load.seats)
+fn shelve(edit rack: Table<Text, Spin>, unloaded: Unloaded, run: Size) {
+  claim is_shelved(old rack, rack, unloaded, unloaded.load.seats)
 
   Unloaded { load, seconds_at_speed } = unloaded
   for at, seat in load.seats {
-    invariant is_shelved(old output, output, unloaded, load.seats[..at])
+    invariant is_shelved(old rack, rack, unloaded, load.seats[..at])
 
-    output.put(seat.tube.id, Spin { tube: seat.tube, run, bucket: seat.bucket, seconds_at_speed })
+    rack.put(seat.tube.id, Spin { tube: seat.tube, run, bucket: seat.bucket, seconds_at_speed })
   }
 }
 

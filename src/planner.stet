@@ -5,7 +5,7 @@ import ./loads {
 }
 import ./tubes { Grams, Tube, TubeWeight }
 
-// The rack has enough of each for any load. The steps are twice the tolerance, which is what lets
+// There are enough of each for any load. The steps are twice the tolerance, which is what lets
 // any one tube be balanced.
 const dummy_weights: List<DummyWeight> = [6.0, 8.0, 10.0, 12.0, 14.0, 16.0, 18.0, 20.0]
 

@@ -51,7 +51,7 @@ fn describe_machine(state: Machine) -> Text {
   rotor = state.cycle.rotor
   lid = if state.cycle.is_lid_held { "held" } else { rotor.lid.name }
   "{state.cycle.phase.name} time={state.now} run={state.run} lid={lid} rpm={rotor.speed}"
-    + " queued={state.queue.entries.size} finished={state.output.size()}"
+    + " queued={state.queue.entries.size} finished={state.rack.size()}"
 }
 
 fn describe_bucket(load: Load, bucket: Bucket) -> Text {

@@ -49,7 +49,7 @@ fn is_met(goal: Goal?, state: Machine) -> Bool {
 
   match goal {
     some(:phase(phase)) => state.cycle.phase == phase
-    some(:tube(id)) => state.output.has(id)
+    some(:tube(id)) => state.rack.has(id)
     none => false
   }
 }
