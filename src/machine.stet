@@ -7,6 +7,7 @@ import ./loads { Seat }
 import ./refusal { Refusal }
 import ./reports { Report, Spin }
 import ./rotor { Rotor }
+import ./serials { Serials }
 import ./tubes { Seconds, Tube, TubeWeight }
 import ./waits { Ticket, Waits }
 
@@ -23,67 +24,36 @@ pub type Machine {
   pub readonly run: Size = 0,  // The number of the latest run. The first is 1.
   pub readonly rack: Table<Text, Spin> = Table(),
   pub readonly waits: Waits = Waits(),
-  presented: Size = 0,                   // How many tubes have been accepted.
-  serials: Table<Text, Size> = Table(),  // For each tube, how many were accepted before it.
+  serials: Serials = Serials(),
 }
-  // The queue goes by the machine's clock, and its record of runs has every one.
-  claim @queue.is_no_later_than(@now) and @queue.run_count() == @run
-
-  // No tube is in two places.
+  // ## Tubes
+  // No tube is in two places, and the rack files each under its own id.
   claim every id: Text {
     Int(@queue.has(id)) + Int(@cycle.has(id)) + Int(@rack.has(id)) <= 1
   }
-
-  // The rack files each tube under its own id.
   claim every id: Text {
     if @rack.get(id) is some(spin) { spin.tube.id == id }
   }
 
-  // Every tube is one that a caller presented, with the same weight, recipe and urgency, unless
-  // its weight was corrected. `reweigh` says what that changes.
+  // Every tube is one that a caller presented, with the same weight, recipe and urgency, and no
+  // queued one loses the time that it has waited. `reweigh` says what a correction changes.
+  claim every method except [add, reweigh] { @has_only_tubes_of(old self) }
   claim every method except [add, reweigh] {
-    every tube: Tube {
-      if @holds(tube) { (old self).holds(tube) }
-    }
+    every entry in @queue.entries { (old @queue.entries).has(entry) }
   }
 
   // A tube only leaves by being taken, and what's been reported of a finished one doesn't change.
-  claim every method except [take_tube] {
-    every id: Text {
-      (not (old self).has(id) or @has(id))
-        and (not old @rack.has(id) or @rack.get(id) == old @rack.get(id))
-    }
-  }
+  claim every method except [take_tube] { @has_lost_nothing_of(old self) }
+
+  // Only the passing of time brings a tube out, and `tick` says what it comes out with.
+  claim every method except [tick, advance_run] { @has_unloaded_nothing_since(old self) }
+
+  // ## Waits
 
   // Every tube has a serial number, which lasts as long as it's here and never passes to another.
   claim every id: Text { @serials.has(id) == @has(id) }
-  claim every id: Text {
-    if @serials.get(id) is some(serial) { serial < @presented }
-  }
-
-  claim every method {
-    @presented >= old @presented and every id: Text {
-      if @serials.get(id) is some(serial) {
-        if (old self).has(id) { old @serials.get(id) == serial } else { serial >= old @presented }
-      }
-    }
-  }
-
-  // A tube that's waited for was presented, and its last report is only kept once it has left.
-  claim every serial: Size {
-    if @waits.by_serial.get(serial) is some(awaited) {
-      serial < @presented and every id: Text {
-        if @serials.get(id) == serial { awaited.id == id and awaited.taken is none }
-      }
-    }
-  }
-
-  // No two tubes have the same number.
-  claim every id: Text {
-    every other: Text {
-      if @serials.has(id) and @serials.get(id) == @serials.get(other) { id == other }
-    }
-  }
+  claim every method { @serials.follows_from(old @serials) }
+  claim @waits.agrees_with(@serials)
 
   // A wait follows its own tube. Once that's unloaded or taken, nothing changes what it's told.
   claim every method except [end_wait] {
@@ -94,16 +64,19 @@ pub type Machine {
     }
   }
 
-  // No queued tube has its wait started again. `reweigh` says so too, in its own terms.
-  claim every method except [add, reweigh] {
-    every entry in @queue.entries { (old @queue.entries).has(entry) }
-  }
+  // ## The clock and the runs
 
-  // Only the passing of time brings a tube out, and `tick` says what it comes out with.
-  claim every method except [tick, advance_run] {
-    every id: Text {
-      if @rack.has(id) { @rack.get(id) == old @rack.get(id) }
-    }
+  // Only a tick moves the clock, and only PAUSE and RESUME stop or start it.
+  claim every method except [tick, advance_run] { @now == old @now }
+  claim every method except [pause, resume] { @running_since == old @running_since }
+
+  // The queue goes by the machine's clock, and its record of runs has every one.
+  claim @queue.is_no_later_than(@now) and @queue.run_count() == @run
+
+  // The rotor goes by that clock too. Nothing stops it faster than its brake can, and it counts no
+  // time but a second that began and ended at the speed of the load that's still in it.
+  claim every method {
+    @now - old @now <= 1 and has_moved_for(@now - old @now, old @cycle.rotor, @cycle.rotor)
   }
 
   // Only a caller's OPEN holds the lid, and only its SAG puts off the end of a run.
@@ -112,15 +85,24 @@ pub type Machine {
     @run > old @run or @cycle.most_seconds_left() <= old @cycle.most_seconds_left()
   }
 
-  // Only a tick moves the clock, and only PAUSE and RESUME stop or start it.
-  claim every method except [tick, advance_run] { @now == old @now }
-  claim every method except [pause, resume] { @running_since == old @running_since }
-
-  // The rotor goes by the machine's clock. Nothing stops it faster than its brake can, and it
-  // counts no time but a second that began and ended at the speed of the load that's still in it.
-  claim every method {
-    @now - old @now <= 1 and has_moved_for(@now - old @now, old @cycle.rotor, @cycle.rotor)
+spec fn Machine.has_only_tubes_of(self, before: Machine) -> Bool {
+  every tube: Tube {
+    if @holds(tube) { before.holds(tube) }
   }
+}
+
+spec fn Machine.has_lost_nothing_of(self, before: Machine) -> Bool {
+  every id: Text {
+    (not before.has(id) or @has(id))
+      and (not before.rack.has(id) or @rack.get(id) == before.rack.get(id))
+  }
+}
+
+spec fn Machine.has_unloaded_nothing_since(self, before: Machine) -> Bool {
+  every id: Text {
+    if @rack.has(id) { @rack.get(id) == before.rack.get(id) }
+  }
+}
 
 // What a wait is owed after a change, given what it would have been told before.
 spec fn Machine.sequel_to(self, before: Report?) -> Report? {
@@ -145,7 +127,7 @@ pub fn Machine.new() -> Machine { Machine {} }
 
 pub fn Machine.visit_tables(edit self, edit visitor: Visitor) {
   @rack.visit(edit visitor)
-  @serials.visit(edit visitor)
+  @serials.visit_tables(edit visitor)
   @waits.visit_tables(edit visitor)
 }
 
@@ -232,8 +214,7 @@ pub fn Machine.add(edit self, tube: Tube) {
   if @has(tube.id) { fail Refusal.duplicate_id }
   if @tube_count() >= max_tubes { fail Refusal.machine_full }
   @queue.edit_value(queue => queue.add(tube, @now))
-  @serials.put(tube.id, @presented)
-  @presented += 1
+  @serials.issue(tube.id)
 }
 
 // Corrects the weight of a tube whose spin hasn't begun.

@@ -2,6 +2,7 @@
 // as long as someone is still waiting for it.
 import shared_state { Table, Visitor }
 import ./reports { Spin }
+import ./serials { Serials }
 
 // Stands for one wait, for the tube that has this serial number.
 pub data Ticket { serial: Size, number: Size }
@@ -32,6 +33,17 @@ pub type Waits {
   claim every serial: Size {
     if @by_serial.get(serial) is some(awaited) { awaited.wait_count == awaited.numbers.size() > 0 }
   }
+
+// A tube that's waited for was presented, and its last report is only kept once it has left.
+pub spec fn Waits.agrees_with(self, serials: Serials) -> Bool {
+  every serial: Size {
+    if @by_serial.get(serial) is some(awaited) {
+      serial < serials.issued and every id: Text {
+        if serials.get(id) == serial { awaited.id == id and awaited.taken is none }
+      }
+    }
+  }
+}
 
 pub fn Waits.new() -> Waits { Waits {} }
 
