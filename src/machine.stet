@@ -220,51 +220,35 @@ pub fn Machine.add(edit self, tube: Tube) {
 // Corrects the weight of a tube whose spin hasn't begun.
 pub fn Machine.reweigh(edit self, id: Str, weight: TubeWeight) -> Correction {
   spec is_loading = (old @cycle).has(id) and (old @cycle).phase is :loading
-  claim (fails :no_such_tube) == not (old self).has(id)
-  claim (fails :too_late) == ((old self).has(id) and not old @queue.has(id) and not is_loading)
-  claim if old @queue.has(id) or is_loading { succeeds }
-  claim if old @queue.has(id) or (is_loading and old @cycle.can_bear(id, weight)) {
-    succeeds and result is :applied
-  }
-
-  claim if fails { identical(self, old self) }
 
   // Whatever the reply, a load never goes on to spin by a weight that it's been told is wrong.
   claim if is_loading {
     @cycle.phase is :unloading or (@report(id) is some(after) and after.tube().weight == weight)
   }
 
-  // It says so when it ends the run, and then no tube changes or moves.
+  // **Refused,** unless the tube is queued or being loaded. Nothing changes.
+  claim fails == not (old @queue.has(id) or is_loading)
+  claim if fails {
+    identical(self, old self)
+      and if (old self).has(id) { fails :too_late } else { fails :no_such_tube }
+  }
+
+  // **Aborted,** only if the weight unbalances the load. Its run ends, with the load as it was.
   claim if succeeds and result is :aborted {
     is_loading
+      and not old @cycle.can_bear(id, weight)
       and @cycle.phase is :unloading
       and @cycle.rotor.load == old @cycle.rotor.load
       and identical(self, Machine { ..old self, cycle: @cycle })
   }
 
-  // Otherwise the run goes on. Only the named tube changes, and only in its weight.
-  claim if succeeds and result is :applied { @cycle.phase == old @cycle.phase }
+  // **Applied** otherwise. The run goes on, with one weight changed and every tube in its turn.
   claim if succeeds and result is :applied {
-    (old self).report(id) is some(before) and every tube: Tube {
-      @holds(tube)
-        == if tube.id == id {
-          tube == Tube { ..before.tube(), weight }
-        } else {
-          (old self).holds(tube)
-        }
-    }
-  }
-
-  // Every queued tube keeps its place, and the time that it has waited.
-  claim @queue.entries.map(entry => (entry.tube.id, entry.arrived))
-    == (old @queue.entries).map(entry => (entry.tube.id, entry.arrived))
-
-  // No tube leaves or joins the run, and none moves if the load balances as it is.
-  claim @run == old @run
-  claim if old @cycle.rotor.load is some(before) {
-    @cycle.rotor.load is some(after)
-      and after.seats.map(seat => seat.tube.id) == before.seats.map(seat => seat.tube.id)
-      and (after.has_seats_of(before) or (is_loading and not before.can_bear(id, weight)))
+    @run == old @run
+      and @cycle.phase == old @cycle.phase
+      and @differs_by_one_weight(old self, id, weight)
+      and @keeps_queue_of(old self)
+      and @keeps_batch_of(old self, may_move: is_loading and not old @cycle.can_bear(id, weight))
   }
 
   report = @report(id) else fail Refusal.no_such_tube
@@ -276,6 +260,28 @@ pub fn Machine.reweigh(edit self, id: Str, weight: TubeWeight) -> Correction {
     :in_rotor(_) => @cycle.reweigh(id, weight)
     :finished(_) => fail Refusal.too_late
   }
+}
+
+// Only the named tube has changed, and only in its weight.
+spec fn Machine.differs_by_one_weight(self, before: Machine, id: Str, weight: TubeWeight) -> Bool {
+  before.report(id) is some(report) and every tube: Tube {
+    @holds(tube)
+      == if tube.id == id { tube == Tube { ..report.tube(), weight } } else { before.holds(tube) }
+  }
+}
+
+// Every queued tube has kept its place, and the time that it has waited.
+spec fn Machine.keeps_queue_of(self, before: Machine) -> Bool {
+  @queue.entries.map(entry => (entry.tube.id, entry.arrived))
+    == before.queue.entries.map(entry => (entry.tube.id, entry.arrived))
+}
+
+// No tube has left or joined the run, and none has changed buckets unless they may move.
+spec fn Machine.keeps_batch_of(self, before: Machine, may_move: Bool) -> Bool {
+  old_load = before.cycle.rotor.load else return true
+  @cycle.rotor.load is some(load)
+    and load.seats.map(seat => seat.tube.id) == old_load.seats.map(seat => seat.tube.id)
+    and (may_move or load.has_seats_of(old_load))
 }
 
 // Removes a tube from the queue or the rack, and returns its last report.
