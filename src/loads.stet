@@ -57,33 +57,22 @@ pub fn Load.of(batch: [Tube], layout: Layout) -> Load? {
   proved require batch.all_distinct(tube => tube.id)
   claim if result is some(load) { load.tubes() == batch }
 
-  if batch.size > capacity or layout.buckets.size != batch.size { return none }
-  recipe = (try batch.first()).recipe
-  if batch.any(tube => tube.recipe != recipe) { return none }
-
+  if layout.buckets.size != batch.size { return none }
   seats = List.filled_by(batch.size, i => Seat { tube: batch[i], bucket: layout.buckets[i] })
-  dummies = layout.dummies
+  Load.checked(seats, layout.dummies)
+}
+
+// The check that every load has to pass. Returns none unless it fits the buckets and is safe to
+// spin.
+pub fn Load.checked(seats: [Seat], dummies: [Dummy]) -> Load? {
+  proved require seats.all_distinct(seat => seat.tube.id)
+  claim if result is some(load) { load.seats == seats and load.dummies == dummies }
+
+  recipe = (try seats.first()).tube.recipe
+  if seats.any(seat => seat.tube.recipe != recipe) { return none }
   if not can_face(seats, dummies, :a, :c) or not can_face(seats, dummies, :b, :d) { return none }
   proof buckets_hold_everything(seats, dummies)
   Load { recipe, seats, dummies }
-}
-
-// The same tubes in the same buckets, with one's weight corrected, and with these dummies. Returns
-// none unless that fits the buckets and is safe to spin.
-pub fn Load.reweighed(self, id: Str, weight: TubeWeight, dummies: [Dummy]) -> Load? {
-  proved require @has(id)
-  claim if result is some(load) {
-    load.is_correction_of(self, id, weight) and load.has_seats_of(self) and load.dummies == dummies
-  }
-
-  claim if dummies == @dummies and @can_bear(id, weight) { result is not none }
-
-  var seats = copy @seats
-  at = seats.find_where(seat => seat.tube.id == id) else panic("the tube has a seat")
-  seats[at].tube.weight = weight
-  if not can_face(seats, dummies, :a, :c) or not can_face(seats, dummies, :b, :d) { return none }
-  proof buckets_hold_everything(seats, dummies)
-  Load { recipe: @recipe, seats, dummies }
 }
 
 // It has the same tubes, and only that one's weight has changed.

@@ -1,7 +1,7 @@
 // Decides which bucket each tube goes in, and which dummies go with them. The search is exhaustive,
 // so it finds a layout whenever there is one. It only proposes: loads.stet checks what it finds.
 import ./loads {
-  Bucket, capacity, Dummy, DummyWeight, Layout, Load, opposite, slots_per_bucket, tolerance,
+  Bucket, Seat, capacity, Dummy, DummyWeight, Layout, Load, opposite, slots_per_bucket, tolerance,
 }
 import ./tubes { Grams, Tube, TubeWeight }
 
@@ -40,44 +40,37 @@ pub fn rebalance(load: Load, id: Str, weight: TubeWeight) -> Load? {
     result is some(corrected) and corrected.has_seats_of(load) and corrected.dummies == load.dummies
   }
 
-  if rebalance_in_place(load, id, weight) is some(corrected) { return corrected }
+  var seats = copy load.seats
+  at = seats.find_where(seat => seat.tube.id == id) else panic("the tube has a seat")
+  seats[at].tube.weight = weight
 
-  var batch = load.tubes()
-  at = batch.find_where(tube => tube.id == id) else panic("the tube has a seat")
-  batch[at].weight = weight
-  load_all(batch)
+  if Load.checked(seats, load.dummies) is some(corrected) { return corrected }
+  if change_dummies(seats, load.dummies, seats[at].bucket) is some(corrected) { return corrected }
+  load_all(seats.map(seat => seat.tube))
 }
 
-// Moves no tube. If the load no longer balances, the corrected tube's pair of buckets gets the
-// fewest dummies that will do. Returns none if no dummies will.
-fn rebalance_in_place(load: Load, id: Str, weight: TubeWeight) -> Load? {
-  proved require load.has(id)
-  claim if result is some(corrected) {
-    corrected.is_correction_of(load, id, weight) and corrected.has_seats_of(load)
-  }
+// Gives one bucket and its opposite the fewest dummies that will balance them, and moves no tube.
+// Returns none if no dummies will.
+fn change_dummies(seats: [Seat], dummies: [Dummy], own: Bucket) -> Load? {
+  proved require seats.all_distinct(seat => seat.tube.id)
+  claim if result is some(load) { load.seats == seats }
 
-  claim if load.can_bear(id, weight) { result?.dummies == load.dummies }
-
-  if load.reweighed(id, weight, load.dummies) is some(corrected) { return corrected }
-
-  seat = load.seat_of(id) else panic("the tube has a seat")
-  own = seat.bucket
   facing = opposite(own)
-  gap = tube_weight_in(load, own) - seat.tube.weight + weight - tube_weight_in(load, facing)
+  gap = tube_weight_in(seats, own) - tube_weight_in(seats, facing)
   (heavy, light) = if gap >= 0.0 { (own, facing) } else { (facing, own) }
-  untouched = load.dummies.filter(dummy => dummy.bucket != own and dummy.bucket != facing)
+  untouched = dummies.filter(dummy => dummy.bucket != own and dummy.bucket != facing)
 
   // Each of these closes the gap, but the buckets may not have room for it.
   for way in try ways_by_gap.get(gap.abs().units) {
-    dummies = (copy untouched) + way.placed_in(heavy, light)
-    if load.reweighed(id, weight, dummies) is some(corrected) { return corrected }
+    proposed = (copy untouched) + way.placed_in(heavy, light)
+    if Load.checked(seats, proposed) is some(load) { return load }
   }
 
   none
 }
 
-fn tube_weight_in(load: Load, bucket: Bucket) -> Grams {
-  load.seats.filter(seat => seat.bucket == bucket).sum(seat => seat.tube.weight)
+fn tube_weight_in(seats: [Seat], bucket: Bucket) -> Grams {
+  seats.filter(seat => seat.bucket == bucket).sum(seat => seat.tube.weight)
 }
 
 // ## Dummies
