@@ -1,18 +1,26 @@
 # Self-loading lab centrifuge
 
-A TCP server that plays a centrifuge with a loading arm, for testing a lab's automation. Callers
-present made-up tubes. The machine forms batches, balances them with water-filled dummies, spins
-them, and reports each tube as `waiting`, `spun` or `interrupted`.
+Blood tubes have to be spun before a hospital lab can analyze them. This TCP server plays a
+centrifuge with a loading arm, so that you can test the lab's automation without a real one.
+
+Callers present made-up tubes, each with a weight, a spin recipe and an urgency. The machine forms
+batches, and balances them with water-filled dummies, since an uneven load would shake it. It then
+spins them, and reports each tube as `waiting`, `spun` or `interrupted`. A test can also abort a
+run, cut the power, hold the lid open, and stop or speed up the machine's clock.
+
+## A first session
+Build the server with Stet, and start it:
 
     stet build
-    tmp/main --listen 127.0.0.1:9000 --time-scale 100
+    tmp/main --listen 127.0.0.1:9000 --paused
 
-`--time-scale`, from 1 (the default) to 1000, is how many of the machine's seconds pass in a real
-one. If the process is held up, the machine then hurries through the seconds that it missed. With
-`--paused`, the server starts with the machine's clock stopped at `time=0`.
-Nothing is saved. There's no sign-in, so anyone who can connect can take any tube or abort a run.
+With `--paused`, the machine's clock stands at `time=0` until you move it, so you can type at any
+speed. Connect from another terminal, with netcat or any other program that sends lines over TCP:
 
-Here is a session, in which the lines with `>` are sent:
+    nc 127.0.0.1 9000
+
+Type what follows each `>` below, with the commands in capitals. The other lines are the replies.
+First present three tubes. `S-101` weighs 12.4 g, and needs 3,000 rpm for 600 seconds.
 
     > ADD S-101 12.4 3000 600 routine
     OK
@@ -20,10 +28,14 @@ Here is a session, in which the lines with `>` are sent:
     OK
     > ADD S-103 11.1 3000 600 urgent
     OK
-    > ADD P-7 11.5 1500 900 routine
-    OK
-    > WAIT P-7 1
-    OK P-7 waiting
+    > TUBE S-103
+    OK S-103 waiting
+
+Now let a minute pass. The urgent tube starts a run after 15 seconds, and the others go with it,
+since they have its recipe. Bucket A faces bucket C, and a dummy makes up the difference.
+
+    > STEP 60
+    OK elapsed spinning time=60 run=1 lid=closed rpm=3000 queued=0 finished=0
     > BUCKETS
     OK 4
     A 21.4 S-101=12.4 S-102=9.0
@@ -32,12 +44,28 @@ Here is a session, in which the lines with `>` are sent:
     D 0.0
     > OPEN
     ERR lid_locked
-    > WAIT S-103 60
+
+Step on until the arm has unloaded the tubes into the rack, and take them from there.
+
+    > STEP 3600 TUBE S-103
+    OK reached idle time=658 run=1 lid=closed rpm=0 queued=0 finished=3
+    > TAKE S-101
+    OK S-101 spun run=1 bucket=A at_speed=600/600
+    > TAKE S-102
+    OK S-102 spun run=1 bucket=A at_speed=600/600
+    > TAKE S-103
     OK S-103 spun run=1 bucket=C at_speed=600/600
-    > ABORT
-    OK
-    > WAIT P-7 60
-    OK P-7 interrupted run=2 bucket=A at_speed=0/900
+    > LIST
+    OK 0
+
+Ctrl-C stops the server. Nothing is saved, so each start is an empty machine. There's no sign-in, so
+anyone who can connect can take any tube or abort a run.
+
+Without `--paused`, the clock runs by itself, and you `WAIT` for a tube instead of stepping to it.
+`--time-scale`, from 1 (the default) to 1000, is how many of the machine's seconds pass in a real
+one. If the process is held up, the machine then hurries through the seconds that it missed.
+
+The program exits with code 2 if an option is wrong, and with code 1 if it can't listen.
 
 ## The protocol
 A request is one line of words, of up to 256 bytes. The reply is `OK …`, or `ERR reason` if nothing
@@ -69,37 +97,20 @@ An id is 1 to 32 letters, digits, `-` or `_`. Grams are 5.0 to 25.0, in tenths, 
 `bad_weight`, `bad_rpm`, `bad_seconds`, `bad_urgency` or `bad_arguments`. The connection is closed
 after `unknown_command`, `line_too_long` and `server_full`.
 
-The number of callers that may be connected at once is a little under half of the process's hard
-limit on open files (`ulimit -Hn`): 448 for a limit of 1,024, and 1,984 for 4,096. It's lower if
-memory is short, or for callers at one public Internet address. One more gets `ERR server_full`,
-unless it can take the place of a caller that has never sent anything, which gets that reply
-instead. A connection is closed with no reply once it's been silent for three real hours, or has
-taken 30 real seconds over one line.
+## Waiting for a tube, and taking it
+A tube is `waiting` until the arm has unloaded it. Once it's in a run, its report also has the run,
+the bucket, and its seconds at full speed out of those that it needs. The queue holds 1,000 tubes,
+and the whole machine 10,000, so `TAKE` the finished ones.
 
-A caller may close its sending side and still hear the answer to a `WAIT`. But it looks the same as
-one that has hung up, so two rules apply to both:
-- When more than three quarters of the places are in use, it gets `ERR server_full`, and its later
-  lines aren't carried out.
-- If a `WAIT` has to wait, and its caller has closed by the time that it ends, every later `ADD`,
-  `REWEIGH`, `TAKE`, `ABORT`, `SAG`, `OPEN`, `CLOSE`, `PAUSE`, `RESUME` or `STEP` on that connection
-  gets `ERR sender_closed`, and does nothing. Its words are checked first. Other requests work as
-  usual, and a `WAIT` that's answered at once doesn't count.
-
-So **a script should keep its sending side open** until it has read its last reply.
-
-Both rules need the server to see the close, and a caller can count on that if it sends **at most
-64 KB behind a `WAIT`**. With more, TCP may hold the close back behind the unread lines. The caller
-then counts as connected: it keeps its place until the `WAIT` ends, and its later lines may still be
-carried out.
+**A `TAKE` behind a `WAIT` can withdraw a tube unspun.** If the `WAIT` runs out while its tube is
+still queued, a connected caller's `TAKE` is carried out all the same. Both get `OK id waiting`, and
+the tube is gone. Another caller's `PAUSE` or `OPEN` can make any wait run out. So read the reply to
+the `WAIT`, and only send `TAKE` if it says `spun` or `interrupted`.
 
 A `WAIT` begins when the server reaches its line, and is for the tube that has the id then. If that
 tube is unloaded during the wait, the reply is its last report, however soon it's taken. If it's
 taken from the queue, the reply is `ERR no_such_tube`. Both hold even if another tube has the id by
 then. A `TAKE` frees the id and the tube's place at once, and later requests know nothing of it.
-
-A tube is `waiting` until the arm has unloaded it. Once it's in a run, its report also has the run,
-the bucket, and its seconds at full speed out of those that it needs. The queue holds 1,000 tubes,
-and the whole machine 10,000, so `TAKE` the finished ones.
 
 ## Driving the clock
 There's one clock for all callers, and it stays paused when the caller who paused it hangs up. After
@@ -117,7 +128,7 @@ passes. When one run begins in the second that the last one ends, there's no `id
 step's words are checked first, then that the clock is paused, and last that its tube is there.
 
 No other caller's request is carried out, or sees the machine, partway through a step. A step
-usually takes milliseconds, but can take about a second over a full queue that's hard to balance. A
+usually takes milliseconds, but can take a second or two over a full queue that's hard to balance. A
 `WAIT` whose tube is unloaded in a step is answered as that step ends.
 
 So one caller's script gets the same replies every time, at any time scale, if the server is started
@@ -161,6 +172,30 @@ paused and never resumed. This one aborts a spin after exactly 65 seconds at spe
 - **The run** is `loading`, `spinning`, `braking` and `unloading`, and then the machine is `idle`.
   The arm takes 2 s for each tube or dummy, each way. Each second, the rotor gains 200 rpm under
   power, and loses 250 when braking or 50 when coasting.
+
+## The fine print on connections
+The number of callers that may be connected at once is a little under half of the process's hard
+limit on open files (`ulimit -Hn`): 448 for a limit of 1,024, and 1,984 for 4,096. It's lower if
+memory is short, or for callers at one public Internet address. One more gets `ERR server_full`,
+unless it can take the place of a caller that has never sent anything, which gets that reply
+instead. A connection is closed with no reply once it's been silent for three real hours, or has
+taken 30 real seconds over one line.
+
+A caller may close its sending side and still hear the answer to a `WAIT`. But it looks the same as
+one that has hung up, so two rules apply to both:
+- When more than three quarters of the places are in use, it gets `ERR server_full`, and its later
+  lines aren't carried out.
+- If a `WAIT` has to wait, and its caller has closed by the time that it ends, every later `ADD`,
+  `REWEIGH`, `TAKE`, `ABORT`, `SAG`, `OPEN`, `CLOSE`, `PAUSE`, `RESUME` or `STEP` on that connection
+  gets `ERR sender_closed`, and does nothing. Its words are checked first. Other requests work as
+  usual, and a `WAIT` that's answered at once doesn't count.
+
+So **a script should keep its sending side open** until it has read its last reply.
+
+Both rules need the server to see the close, and a caller can count on that if it sends **at most
+64 KB behind a `WAIT`**. With more, TCP may hold the close back behind the unread lines. The caller
+then counts as connected: it keeps its place until the `WAIT` ends, and its later lines may still be
+carried out.
 
 ## What's proved, and what's tested
 These are proved of the machine's state, whatever callers do, in stepped seconds as in running ones:
