@@ -197,26 +197,38 @@ Both rules need the server to see the close, and a caller can count on that if i
 then counts as connected: it keeps its place until the `WAIT` ends, and its later lines may still be
 carried out.
 
-## What's proved, and what's tested
-These are proved of the machine's state, whatever callers do, in stepped seconds as in running ones:
-- **The lid** is closed whenever the rotor turns, and the rotor never stops faster than its brake
+## What's proved, checked and tested
+`stet prove --thorough` makes the proofs, and `stet test --thorough --scripts` runs the tests.
+
+### Proved
+SPEC.md makes four promises. Each is proved of the machine's state, whatever callers do, in stepped
+seconds as in running ones:
+- **The rotor only turns with opposing buckets within 1.0 g.** That goes by the weights that the
+  machine has accepted. After `ERR too_late`, the rotor may turn far out of balance by the weight
+  that you just sent.
+- **The lid is closed whenever the rotor turns,** and the rotor never stops faster than its brake
   can stop it.
-- **Balance and recipes.** The rotor only turns with opposing buckets within 1.0 g, and with tubes
-  of one recipe. A tube keeps the recipe and urgency from its `ADD`, and the weight from its `ADD` or
-  the last `REWEIGH` that got a plain `OK`. A correction during loading either leaves the load
-  balanced by the new weight, or ends the run before it spins. But after `ERR too_late`, the rotor
-  may turn far out of balance by the weight that you just sent.
-- **A correction** changes the weight of the tube that it names, and no other tube. Every tube keeps
-  its place in the queue and the time that it has waited, or its run. It's accepted for a tube
-  that's queued or being loaded. If the new weight balances with the dummies that are already in, no
-  tube moves and the run goes on. If it ends the run, it says so, and the load stays as it was. It's
-  `too_late` exactly when the tube's loading is over. If it's refused, it changes nothing.
-- **Time at speed.** A second counts toward a spin once at most, and only if it began and ended at
-  the recipe's speed. A tube is `spun` exactly when it has come out with its whole time counted.
+- **Tubes with different recipes never share a run.**
+- **Only time at full speed counts toward a spin.** A second counts once at most, and only if it
+  began and ended at the recipe's speed. A tube is `spun` exactly when it has come out with its
+  whole time counted.
+
+The promises on balance and recipes hold because every load is checked at run time, as told below.
+
+These are proved of the machine's state too:
 - **No tube is lost.** One that was accepted stays in the machine until it's taken. It's in just one
   of the queue, the rotor and the rack, and never in two slots.
 - **A tube is accepted** unless its id is in use, or the queue or the machine is full. Counting the
   machine's 10,000 is only tested.
+- **A tube stays as it was presented.** It keeps the recipe and urgency from its `ADD`, and the
+  weight from its `ADD` or the last `REWEIGH` that got a plain `OK`.
+- **A correction** changes the weight of the tube that it names, and no other tube. Every tube keeps
+  its place in the queue and the time that it has waited, or its run.
+  - It's accepted for a tube that's queued or being loaded, and is `too_late` exactly when the
+    tube's loading is over. If it's refused, it changes nothing.
+  - During loading, it either leaves the load balanced by the new weight, or ends the run before it
+    spins. If it ends the run, it says so, and the load stays as it was.
+  - If the new weight balances with the dummies that are in, no tube moves and the run goes on.
 - **A `WAIT`** follows the tube that it began with. Once that's unloaded, its last report is kept for
   the wait, even if the tube is taken. If it's taken from the queue, the wait never gets a report.
   A taken tube's report is dropped when the last wait for it ends.
@@ -236,40 +248,62 @@ These are proved of the machine's state, whatever callers do, in stepped seconds
 One thing is proved of a connection. Once **a caller is seen to close** during a `WAIT`, none of its
 later requests changes the machine.
 
-**Checked at run time.** The planner that proposes a layout isn't proved. Its layout is checked for
-every run, and it's proved that no load gets round that check. If the check failed, or the planner
-found no layout, the server would stop with a panic. A corrected load gets the same check of its
-balance and its slots.
+### Checked at run time
+The planner, which proposes where the tubes and dummies go, isn't proved. So every load is checked
+before it's used, and again after a correction: it has to balance, fit the slots and have one
+recipe. It's proved that no load gets round that check. If a layout that the planner had settled on
+failed it, or the planner found none for a new run, the server would stop with a panic. That goes
+for a stepped second and a `REWEIGH` too.
 
-**Only tested.** The other proofs are about the machine, by its own clock, and not about the
-connection to it. These are left to tests:
-- reading each request and passing it to the machine, wording replies, gathering `LIST`, and the run
-  and bucket that a report names
-- waking a `WAIT` on time, replying with the report that the machine has for it, and ending it
-  however its connection ends
-- that a request isn't slowed by callers that are waiting for other tubes
-- seeing a close by the time that a `WAIT` ends, behind up to 64 KB of lines, and that only such a
-  caller gets `sender_closed`
-- keeping the machine's clock in step with the real one, after a `RESUME` too, and the exact length
-  of each phase
-- that a step's `PHASE` goal is met just when `STATUS` would show that phase
-- that a script gets the same replies stepped as running, however its steps are split, and that no
-  caller sees part of a step
-- that the planner always finds a load (any twelve tubes fit), with the most tubes and the fewest
-  dummies
-- that a correction only moves tubes if other dummies wouldn't balance it, only ends a run if no
-  arrangement would, and gets the fewest dummies
-- that a full batch starts at once, and the order in which tubes join a run
-- that a tube is only `interrupted` after an `ABORT` or an `OK aborted`
-- the limit on callers, making room for new ones, and the closing of silent connections
+### Only tested
+The proofs are about the machine, by its own clock, and say little about the connection to it. These
+things are left to tests:
+- **Requests and replies.** Each request is read and passed to the machine, and each reply is worded
+  as above. `LIST` has every tube, and a report names the right run and bucket.
+- **Planning.** The planner always finds a load, with the most tubes and the fewest dummies. Any
+  twelve tubes fit.
+- **Corrections.** Tubes only move if other dummies wouldn't balance them, and a run only ends if no
+  arrangement would. A load that has to change gets the fewest dummies.
+- **Runs.** A full batch starts at once, tubes join a run in the order given above, and each phase
+  takes just the time given. A tube is only `interrupted` after an `ABORT` or an `OK aborted`.
+- **The clock.** It keeps in step with the real one, after a `RESUME` too. A step's `PHASE` goal is
+  met just when `STATUS` would show that phase. A script gets the same replies stepped as running,
+  however its steps are split, and no caller sees part of a step.
+- **Waits.** A `WAIT` is woken on time, replies with the report that the machine has for it, and
+  ends however its connection ends. Callers that are waiting for other tubes don't slow a request.
+- **Connections.** A close is seen by the time that a `WAIT` ends, behind up to 64 KB of lines, and
+  only such a caller gets `sender_closed`. The server keeps to its limit on callers, makes room for
+  new ones, and closes silent connections.
 
-The tests include random days under an observer that keeps its own books, plain models of the queue,
-the planner and a step, callers that race, and the built server filled with tubes and with callers.
+The tests play random days under an observer that keeps its own books, and compare the queue, the
+planner and a step with plain models. They also have callers race, and fill the built server with
+tubes and with callers.
 
 ## The files
-In src/, loads.stet and rotor.stet hold the safety rules. planner.stet balances a batch,
-batching.stet chooses it, and cycle.stet runs it. machine.stet joins those, and pace.stet drives its
-clock, with steps.stet while it's paused, and carries out corrections. requests.stet, replies.stet
-and talk.stet are the protocol, waits.stet keeps a taken tube's report for those who were waiting,
-and places.stet counts the callers. src/proofs/batching.stet has the lemmas behind the limits on
-waiting.
+SPEC.md is the owner's brief. NOTES.md has the rules that must always hold, and some smaller ones.
+
+| In src/ | What it does |
+|-|-|
+| main.stet | Reads the options, and starts the listener and the background tasks |
+| talk.stet | Carries out one connection's requests |
+| requests.stet, replies.stet, refusal.stet | Parse a line, word a reply, and list the reasons for an `ERR` |
+| waiter.stet, wakes.stet | Take a caller through a `WAIT`, and wake it when there's news of its tube |
+| places.stet | Counts the callers, and remembers who has closed |
+| pace.stet | Keeps the machine's clock in step with the real one |
+| jobs.stet, steps.stet | Carry out `STEP` and `REWEIGH` in the background, and play a step's seconds |
+| centrifuge.stet | Shares the one machine among all the tasks |
+| machine.stet | Joins the queue, the run and the rack, and has the claims about them together |
+| tubes.stet, reports.stet | Define a tube, and what the machine can tell of one |
+| serials.stet, waits.stet | Tell apart tubes that had the same id, and keep a taken tube's report for its waits |
+| batching.stet | Keeps the queue, and chooses each batch. Its lemmas are in src/proofs/batching.stet |
+| planner.stet | Searches for a balanced layout |
+| cycle.stet | Takes a load through the phases of a run |
+| loads.stet, rotor.stet | Hold the safety rules |
+
+A module's tests are in the .tests file of the same name, and samples.tests makes up tubes for them.
+src/scenes/ tests what callers see, on a simulated network and clock. It has a file for each
+subject, and their shared helpers are in lab.tests. src/main.tests starts the server for them, and
+tests starting and stopping.
+
+The scripts in test/ run the built server over real sockets, with the help of harness.stet.
+proofs/found/ has the proofs that `stet prove` saved because they took a long search.
