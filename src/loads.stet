@@ -64,7 +64,7 @@ pub fn Load.of(batch: [Tube], layout: Layout) -> Load? {
 
 // The check that every load has to pass. Returns none unless it fits the buckets and is safe to
 // spin.
-pub fn Load.checked(seats: [Seat], dummies: [Dummy]) -> Load? {
+pub fn Load.checked(take seats: List<Seat>, dummies: [Dummy]) -> Load? {
   proved require seats.all_distinct(seat => seat.tube.id)
   claim if result is some(load) { load.seats == seats and load.dummies == dummies }
 

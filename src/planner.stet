@@ -40,13 +40,20 @@ pub fn rebalance(load: Load, id: Str, weight: TubeWeight) -> Load? {
     result is some(corrected) and corrected.has_seats_of(load) and corrected.dummies == load.dummies
   }
 
-  var seats = copy load.seats
-  at = seats.find_where(seat => seat.tube.id == id) else panic("the tube has a seat")
-  seats[at].tube.weight = weight
+  at = load.seats.find_where(seat => seat.tube.id == id) else panic("the tube has a seat")
 
-  if Load.checked(seats, load.dummies) is some(corrected) { return corrected }
+  // The usual case gets seats of its own, so that they move into the load without another copy.
+  as_it_stands = Load.checked(with_weight(load.seats, at, weight), load.dummies)
+  if as_it_stands is not none { return as_it_stands }
+
+  seats = with_weight(load.seats, at, weight)
   if change_dummies(seats, load.dummies, seats[at].bucket) is some(corrected) { return corrected }
   load_all(seats.map(seat => seat.tube))
+}
+
+fn with_weight(take seats: List<Seat>, at: Size, weight: TubeWeight) -> List<Seat> {
+  seats[at].tube.weight = weight
+  seats
 }
 
 // Gives one bucket and its opposite the fewest dummies that will balance them, and moves no tube.
@@ -63,7 +70,7 @@ fn change_dummies(seats: [Seat], dummies: [Dummy], own: Bucket) -> Load? {
   // Each of these closes the gap, but the buckets may not have room for it.
   for way in try ways_by_gap.get(gap.abs().units) {
     proposed = (copy untouched) + way.placed_in(heavy, light)
-    if Load.checked(seats, proposed) is some(load) { return load }
+    if Load.checked(copy seats, proposed) is some(load) { return load }
   }
 
   none
