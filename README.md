@@ -229,9 +229,9 @@ These are proved of the machine's state too:
   - During loading, it either leaves the load balanced by the new weight, or ends the run before it
     spins. If it ends the run, it says so, and the load stays as it was.
   - If the new weight balances with the dummies that are in, no tube moves and the run goes on.
-- **A `WAIT`** follows the tube that it began with. Once that's unloaded, its last report is kept for
-  the wait, even if the tube is taken. If it's taken from the queue, the wait never gets a report.
-  A taken tube's report is dropped when the last wait for it ends.
+- **A `WAIT`** follows the tube that it began with. Once that's unloaded, its last report is kept
+  for the wait, even if the tube is taken. If it's taken from the queue, the wait never gets a
+  report. A taken tube's report is dropped when the last wait for it ends.
 - **No tube waits for ever,** unless the lid is left held, the clock is left paused, or callers keep
   cutting the power. One `OPEN` or `PAUSE` lasts until it's undone, even if its caller hangs up.
   - Unless the lid is held, no second ends with the machine idle and a tube past its 15 s or 300 s.

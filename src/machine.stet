@@ -49,7 +49,6 @@ pub type Machine {
   claim every method except [tick, advance_run] { @has_unloaded_nothing_since(old self) }
 
   // ## Waits
-
   // Every tube has a serial number, which lasts as long as it's here and never passes to another.
   claim every id: Text { @serials.has(id) == @has(id) }
   claim every method { @serials.follows_from(old @serials) }
@@ -65,7 +64,6 @@ pub type Machine {
   }
 
   // ## The clock and the runs
-
   // Only a tick moves the clock, and only PAUSE and RESUME stop or start it.
   claim every method except [tick, advance_run] { @now == old @now }
   claim every method except [pause, resume] { @running_since == old @running_since }
